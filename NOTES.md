@@ -1,0 +1,26 @@
+# Notes
+
+## Open questions about the spec
+- **What are "aft limits"?** The spec's example uses the words and doesn't define them. Here the
+  booklet names ranges of a field, and `trim between aft limits` means the range of `trim` that it
+  calls `aft`, ends included. If the booklet has no such range, the search is refused.
+- **Is a condition undecided even if the missing field couldn't change the answer?** Here it is, as
+  the spec's words say. With `gm > 1 or trim > 0`, a condition that has no trim is undecided
+  whatever its GM is. The same goes for `and`.
+- **Is a sort field "a field the user asked about"?** Here it isn't, so sorting never changes which
+  conditions match. A match that lacks a sort field comes after those that have it.
+- **Is a tank at 98% pressed full?** Here it's slack. Only 100% is pressed full, and only 0% is
+  empty.
+- **May a search name the solid GM?** Here it may not, since the search is "always tested against
+  the corrected values". The solid GM is only shown.
+
+## Rules that must always hold
+1. Every slack tank costs me its largest free-surface moment, however little or much is in it.
+2. An empty or pressed-full tank costs me no GM.
+3. The corrected GM is never above the solid GM.
+4. What I type is tested against the corrected values, and never the solid ones.
+5. A condition that lacks a field I asked about is listed as undecided, and never as a match. No
+   missing figure is guessed.
+6. Every condition that passes is listed once, in the order I asked for, with true reasons and all
+   of its slack tanks.
+7. The displacement, drafts, trim and GM are what I'd get by hand from the booklet.
