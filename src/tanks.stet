@@ -1,0 +1,81 @@
+// Tanks, what their contents weigh, and the rule for free surfaces.
+import ./tables
+import ./units { Kind, Metres, Name, Position, TonneMetres, Tonnes, Weight }
+
+type Hundredths = Decimal(2)
+type Thousandths = Decimal(3)
+type TenThousandths = Decimal(4)
+
+pub type Percent = Hundredths where 0 <= it <= 100         // of the tank's volume
+pub type Capacity = Thousandths where 0 < it <= 1_000_000  // m³
+pub type Density = TenThousandths where 0 < it <= 5        // t/m³
+
+// The second moment of area of the liquid's surface about its fore-and-aft axis, in m⁴.
+pub type Inertia = Thousandths where 0 <= it <= 100_000_000
+
+pub data Level { percent: Percent, vcg: Position, lcg: Position, inertia: Inertia }
+
+// A table that left out some fillings could hide the largest free surface. So could one whose only
+// rows are for an empty and a full tank, where booklets print an inertia of 0.
+pub type Levels = List<Level>
+  where covers_all_fillings(it), "must rise from 0 to 100 percent",
+    it.any(level => level.inertia > 0), "must have a level whose inertia is above 0"
+
+fn covers_all_fillings(levels: [Level]) -> Bool {
+  levels.size >= 2
+    and levels[0].percent == 0
+    and levels[levels.size - 1].percent == 100
+    and tables.is_rising(levels, level => level.percent.units)
+}
+
+pub data Tank { name: Name, kind: Kind, capacity: Capacity, density: Density, levels: Levels }
+
+// A tank as it's filled in one loading condition.
+pub data Filling { tank: Frozen<Tank>, percent: Percent, density: Density }
+
+pub fn Filling.is_slack(self) -> Bool { 0 < @percent < 100 }
+
+pub fn Filling.weight(self) -> Weight {
+  // The product has 3 + 2 + 4 decimal places and is a percentage, and a weight has 3 places.
+  kilograms = (@tank.capacity.units * @percent.units).mul_div(
+    @density.units,
+    100_000_000,
+    :half_even,
+  ) else panic("a tank's weight fits in an Int")
+  Tonnes.units(kilograms)
+}
+
+// Returns the contents' vcg and lcg. The vcg is rounded up, which is the safe side for GM.
+pub fn Filling.centre(self) -> (Position, Position) {
+  point = tables.locate(@tank.levels, level => level.percent.units, @percent.units)
+    else panic("a tank's levels cover all fillings")
+  vcg = point.value(level => level.vcg, :ceiling)
+  lcg = point.value(level => level.lcg, :half_even)
+  (vcg, lcg)
+}
+
+// Inertia is linear between levels, so its largest value over all fillings is at one of them.
+fn Tank.largest_inertia(self) -> Inertia {
+  widest = @levels.max_by(level => level.inertia.units) else panic("a tank has levels")
+  widest.inertia
+}
+
+// Returns the moment that this tank counts against GM, rounded up to 0.001 t·m.
+pub fn Filling.free_surface_moment(self) -> TonneMetres {
+  // An empty or pressed-full tank counts for nothing, and any other counts for something.
+  claim if @percent == 0 or @percent == 100 { result == 0 } else { result > 0 }
+
+  // A slack tank counts for at least the moment at each level, and no more than the largest.
+  claim if @percent != 0 and @percent != 100 {
+    every level in @tank.levels {
+      result.units * 10_000 >= level.inertia.units * @density.units
+    }
+  }
+
+  claim any level in @tank.levels {
+    (result.units - 1) * 10_000 < level.inertia.units * @density.units
+  }
+
+  if not @is_slack() { return 0 }
+  TonneMetres.units((@tank.largest_inertia().units * @density.units).ceil_div(10_000))
+}
