@@ -1,0 +1,54 @@
+// How the hull floats, from the booklet's even-keel hydrostatic table.
+import ./tables
+import ./units { Displacement, Metres, Position, TonneMetres }
+
+pub type Length = Metres where 0 < it <= 1000
+pub type TrimMoment = TonneMetres where 0 < it <= 1_000_000  // to change trim by 1 cm
+
+pub data Row {
+  displacement: Displacement,
+  draft: Length,  // at the centre of flotation
+  km: Length,
+  lcb: Length,
+  lcf: Length,
+  mct: TrimMoment,
+}
+
+pub type Table = List<Row>
+  where it.size >= 2, "must have two rows or more",
+    tables.is_rising(it, row => row.displacement.units), "must be in order of rising displacement"
+
+// Returns none if the table doesn't reach this displacement. KM is rounded down, which is the safe
+// side for GM.
+pub fn row_at(rows: Table, displacement: Displacement) -> Row? {
+  point = try tables.locate(rows, row => row.displacement.units, displacement.units)
+  Row {
+    displacement,
+    draft: point.value(row => row.draft, :half_even),
+    km: point.value(row => row.km, :floor),
+    lcb: point.value(row => row.lcb, :half_even),
+    lcf: point.value(row => row.lcf, :half_even),
+    mct: point.value(row => row.mct, :half_even),
+  }
+}
+
+// The drafts at the perpendiculars.
+pub data Waterline { aft: Metres, forward: Metres }
+
+// Trim is positive by the stern.
+pub fn Waterline.trim(self) -> Metres { @aft - @forward }
+
+// The ship trims about its centre of flotation, until its buoyancy is under its weight.
+pub fn Row.waterline(self, lbp: Length, lcg: Position) -> Waterline {
+  require @lcf <= lbp
+
+  // The ship is never deeper at the end that's away from its weight.
+  claim if lcg <= @lcb { result.forward <= @draft <= result.aft }
+  claim if lcg >= @lcb { result.aft <= @draft <= result.forward }
+
+  trim = (@lcb - lcg).mul_div(@displacement.units, 100 * @mct.units, :half_even)
+    else panic("the ranges of a row keep the trim small")
+  aft_share = trim.mul_div(@lcf.units, lbp.units, :half_even)
+    else panic("a share of the trim is no more than the trim")
+  Waterline { aft: @draft + aft_share, forward: @draft + aft_share - trim }
+}
