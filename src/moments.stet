@@ -24,7 +24,7 @@ fn Item.moments(self) -> Moments {
   one_kilogram * F64(@weight.units)
 }
 
-pub data Total { displacement: Displacement, kg: Metres?, lcg: Metres? }
+pub data Total { displacement: Displacement, kg: Position?, lcg: Position? }
 
 // Returns none if the items' total weight isn't a Displacement. KG is rounded up, which is the safe
 // side for GM.
@@ -48,7 +48,7 @@ pub fn total(items: [Item]) -> Total? {
   }
 }
 
-fn lever(moment: F64, displacement: Displacement, rounding: Round) -> Metres {
+fn lever(moment: F64, displacement: Displacement, rounding: Round) -> Position {
   whole = moment.to_int() else panic("a displacement's moments are below 2^53")
   Metres.units(whole).div(displacement.units, rounding)
 }

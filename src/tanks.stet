@@ -2,9 +2,9 @@
 import ./tables
 import ./units { Kind, Metres, Name, Position, TonneMetres, Tonnes, Weight }
 
-type Hundredths = Decimal(2)
-type Thousandths = Decimal(3)
-type TenThousandths = Decimal(4)
+pub type Hundredths = Decimal(2)
+pub type Thousandths = Decimal(3)
+pub type TenThousandths = Decimal(4)
 
 pub type Percent = Hundredths where 0 <= it <= 100         // of the tank's volume
 pub type Capacity = Thousandths where 0 < it <= 1_000_000  // m³
