@@ -1,0 +1,77 @@
+const sample = """
+  \{"ship": \{"name": "Barge", "lbp": 100,
+    "lightship": \{"weight": 2000, "vcg": 6, "lcg": 50},
+    "hydrostatics": [
+      \{"displacement": 2000, "draft": 1, "km": 9, "lcb": 50, "lcf": 50, "mct": 100},
+      \{"displacement": 8000, "draft": 4, "km": 6, "lcb": 50, "lcf": 50, "mct": 100}]},
+   "tanks": [
+    \{"name": "Aft", "kind": "ballast", "capacity": 1000, "density": 1, "levels": [
+      \{"percent": 0, "vcg": 0, "lcg": 40, "inertia": 0},
+      \{"percent": 100, "vcg": 2, "lcg": 40, "inertia": 1000}]},
+    \{"name": "Fore", "kind": "fuel", "capacity": 100, "density": 0.9, "levels": [
+      \{"percent": 0, "vcg": 0, "lcg": 80, "inertia": 20},
+      \{"percent": 100, "vcg": 2, "lcg": 80, "inertia": 20}]}],
+   "conditions": [
+    \{"name": "Loaded", "items": [\{"name": "Steel", "kind": "cargo", "weight": 2750, "vcg": 8}],
+     "tanks": [\{"tank": "Aft", "percent": 25}, \{"tank": "Fore", "percent": 100}]},
+    \{"name": "Light", "items": [], "tanks": [\{"tank": "Aft", "percent": 50, "density": 1.025}]}]}
+  """
+
+// Returns why the sample is refused after this edit.
+fn refusal(from: Str, to: Str) -> Text {
+  _ = read(sample.replace(from, to)) catch e { return e.message }
+  "accepted"
+}
+
+test "a booklet's conditions are worked out, in order" {
+  [loaded, light] = read(sample).conditions else panic("there are two")
+  expect (loaded.name, loaded.displacement, loaded.free_surface_moment) == ("Loaded", 5090, 1000)
+  expect loaded.gaps == [:no_lcg("Steel")]
+
+  // Its own density replaces the tank's, and the tank that it doesn't list is empty.
+  expect (light.name, light.displacement, light.free_surface_moment) == ("Light", 2512.5, 1025)
+}
+
+test "a mistake is reported with its place" {
+  expect refusal(`"vcg": 8`, `"vgc": 8`)
+    == `"conditions[0].items[0]": line 14: vgc isn't allowed here. Did you mean vcg?`
+  expect refusal("2750", "-1") == `line 14: "conditions[0].items[0].weight": must be 0 to 5000000`
+  expect refusal("0.9", "900") == `line 10: "tanks[1].density": must be more than 0 and at most 5`
+  expect refusal(`"Light"`, `"\u001b[2J"`)
+    == `line 16: "conditions[1].name": can't be blank or hold control characters`
+  expect refusal("]}]}", "") == "line 16: must be JSON, but ends too soon"
+}
+
+test "a filling is never guessed, or rounded to pressed full" {
+  place = `line 15: "conditions[0].tanks[0].percent"`
+  expect refusal(`"percent": 25`, `"density": 1`) == "{place}: is needed"
+  expect refusal(`"percent": 25`, `"percent": 100.01`) == "{place}: must be 0 to 100"
+  expect refusal(`"percent": 25`, `"percent": 99.999`)
+    == "{place}: must have at most 2 digits after the point"
+}
+
+test "a tank's table has to show its largest free surface" {
+  expect refusal(`100, "vcg": 2, "lcg": 40`, `98, "vcg": 2, "lcg": 40`)
+    == `line 7: "tanks[0].levels": must rise from 0 to 100 percent`
+  expect refusal(`"inertia": 20`, `"inertia": 0`)
+    == `line 10: "tanks[1].levels": must have a level whose inertia is above 0`
+}
+
+test "the hydrostatic table has to be in order, and fit the ship" {
+  expect refusal("8000", "2000")
+    == `line 3: "ship.hydrostatics": must be in order of rising displacement`
+  expect refusal(`"lbp": 100`, `"lbp": 49`) == `line 1: "ship": has an lcf that's beyond its lbp`
+}
+
+test "names have to fit together" {
+  expect refusal(`"name": "Fore"`, `"name": "Aft"`) == `the booklet has two tanks named "Aft"`
+  expect refusal(`"Light"`, `"Loaded"`) == `the booklet has two conditions named "Loaded"`
+  expect refusal(`"tank": "Fore"`, `"tank": "For"`)
+    == `condition "Loaded": there's no tank named "For"`
+  expect refusal(`"tank": "Fore"`, `"tank": "Aft"`)
+    == `condition "Loaded" has two fillings for the tank named "Aft"`
+}
+
+test "a condition that's too heavy is refused" {
+  expect refusal("2750", "5000000") == `condition "Loaded": its displacement is over 5,000,000 t`
+}
