@@ -1,0 +1,98 @@
+// The fields that a search can name. The solid GM and KG are left out on purpose, so that nothing
+// can be tested against them.
+import decimal { Unbounded }
+import filters
+import ./stability { Figures }
+import ./units { Metres, TonneMetres, Tonnes }
+
+pub type Field =
+  | name
+  | displacement
+  | deadweight
+  | cargo
+  | ballast
+  | fuel
+  | draft
+  | draft_fwd
+  | draft_aft
+  | draft_max
+  | trim
+  | lcg
+  | kg_corrected
+  | gm_corrected
+  | free_surface_moment
+  | free_surface_correction
+  | slack_tanks
+
+// Something is wrong with what the user typed.
+pub data Mistake { message: Text }
+
+pub fn find(word: Str) -> Field? {
+  match word.lower_ascii() {
+    "gm" => :gm_corrected
+    "kg" => :kg_corrected
+    lower => Field.from_name(lower)
+  }
+}
+
+pub fn named(word: Str) -> Field fails Mistake {
+  if find(word) is some(field) { return field }
+  if word.lower_ascii() is "gm_solid" | "kg_solid" {
+    fail Mistake { message: "{word} can't be used: a search always tests the corrected values" }
+  }
+
+  all = Field.all.map(field => field.name).join(", ")
+  fail Mistake { message: "there's no field named \"{word}\". The fields are {all}" }
+}
+
+pub fn Field.is_text(self) -> Bool { self is :name }
+
+pub type Reading = text(Text) | length(Metres) | weight(Tonnes) | moment(TonneMetres) | count(Int)
+
+// Returns none if the condition lacks this field.
+pub fn Field.read(self, figures: Figures) -> Reading? {
+  // The GM and KG that a search sees have the free-surface correction in them.
+  claim if self is :gm_corrected and result is some(reading) {
+    reading is :length(gm)
+      and figures.km is some(km)
+      and figures.kg_solid is some(kg)
+      and gm == km - kg - figures.free_surface_correction
+  }
+
+  claim if self is :kg_corrected and result is some(reading) {
+    reading is :length(corrected)
+      and figures.kg_solid is some(kg)
+      and corrected == kg + figures.free_surface_correction
+  }
+
+  match self {
+    :name => :text(figures.name)
+    :displacement => :weight(figures.displacement)
+    :deadweight => :weight(figures.deadweight)
+    :cargo => :weight(figures.cargo)
+    :ballast => :weight(figures.ballast)
+    :fuel => :weight(figures.fuel)
+    :draft => :length(try figures.draft)
+    :draft_fwd => :length(try figures.waterline?.forward)
+    :draft_aft => :length(try figures.waterline?.aft)
+    :draft_max => :length(try figures.waterline.map(ends => max(ends.forward, ends.aft)))
+    :trim => :length(try figures.waterline?.trim())
+    :lcg => :length(try figures.lcg)
+    :kg_corrected => :length(try figures.kg_corrected())
+    :gm_corrected => :length(try figures.gm_corrected())
+    :free_surface_moment => :moment(figures.free_surface_moment)
+    :free_surface_correction => :length(figures.free_surface_correction)
+    :slack_tanks => :count(figures.slack_tanks.size)
+  }
+}
+
+// The value is exact, so a search tests just the figure that's printed.
+pub fn Reading.value(self) -> filters.Value {
+  match self {
+    :text(text) => :text(text)
+    :length(length) => :decimal(Unbounded.of(length))
+    :weight(weight) => :decimal(Unbounded.of(weight))
+    :moment(moment) => :decimal(Unbounded.of(moment))
+    :count(count) => :int(count)
+  }
+}

@@ -1,0 +1,86 @@
+// A search that the user typed, and its verdict on a loading condition.
+import filters { Filter, Operand, Value }
+import ./fields { Field, Mistake }
+import ./stability { Figures }
+
+// Only `parse` makes one, so its filter names only known fields, and compares like with like.
+pub type Query { pub readonly filter: Filter, pub readonly asked: List<Field> }
+
+pub fn parse(text: Str) -> Query fails Mistake {
+  filter = filters.parse(text) catch e { fail Mistake { message: e.public_message() } }
+  paths = filter.paths()
+    else fail Mistake { message: "the search is nested too deeply, or has a ^ before a field" }
+
+  var asked = List<Field>()
+  for path in paths { asked.push_unique(fields.named(path.join("."))) }
+  check(filter)
+  Query { filter, asked }
+}
+
+// Refuses any test that no condition could answer. It would otherwise look like a real result.
+fn check(filter: Filter) fails Mistake {
+  match filter {
+    :all_of(parts) | :any_of(parts) | :none_of(parts) => for part in parts { check(part) }
+    :compare(left, comparison, right) => {
+      check_alike(left, right)
+      if comparison is :contains | :starts_with | :like and not is_text(left) {
+        fail Mistake { message: "{comparison.name} is for text, and {label(left)} is a number" }
+      }
+    }
+    :one_of(left, values) => for value in values { check_alike(left, :value(value)) }
+    :is_null(_) => fail Mistake {
+      message: "null can't be used: a condition that lacks a field is listed as undecided",
+    }
+    :exists(name, _) => fail Mistake { message: "{name.text} is a single value, and has no parts" }
+  }
+}
+
+fn check_alike(left: Operand, right: Operand) fails Mistake {
+  if is_text(left) and is_text(right) or is_number(left) and is_number(right) { return }
+  wanted = if is_text(left) { "text in quotes" } else { "a number" }
+  fail Mistake { message: "{label(left)} has to be compared with {wanted}" }
+}
+
+fn is_text(operand: Operand) -> Bool {
+  match operand {
+    :field(name) => fields.find(name.text) is some(field) and field.is_text()
+    :value(value) => value is :text(_)
+  }
+}
+
+fn is_number(operand: Operand) -> Bool {
+  match operand {
+    :field(_) => not is_text(operand)
+    :value(value) => value is :int(_) | :decimal(_)
+  }
+}
+
+fn label(operand: Operand) -> Text {
+  if operand is :field(name) { name.text } else { "a value" }
+}
+
+pub fn value_of(name: filters.Name, figures: Figures) -> Value? {
+  field = try fields.find(name.text)
+  field.read(figures)?.value()
+}
+
+// Tests a Query's filter, or a part of it, on a condition that has every field that it asks about.
+pub fn holds(filter: Filter, figures: Figures) -> Bool {
+  filter.evaluate(name => value_of(name, figures), (_, _) => none)
+    else panic("a checked filter can be answered when its fields are known")
+}
+
+pub type Verdict = passed | failed | undecided(lacking: List<Field>)
+
+pub fn Query.verdict(self, figures: Figures) -> Verdict {
+  // A condition is undecided exactly when it lacks a field that was asked about.
+  claim (result is :undecided(_)) == any field in @asked { field.read(figures) is none }
+
+  // Any other condition passes exactly when the filter is true of its fields.
+  claim if result is not :undecided(_) { (result is :passed) == holds(@filter, figures) }
+
+  // This comes first, since `a or b` would be true of a condition that has `a` and lacks `b`.
+  lacking = @asked.filter(field => field.read(figures) is none)
+  if not lacking.is_empty() { return :undecided(lacking) }
+  if holds(@filter, figures) { :passed } else { :failed }
+}

@@ -1,0 +1,67 @@
+import ./barge { ballast, cargo, loaded }
+
+// Its solid GM is 0.675, and its corrected GM is 0.475. The tank's actual moment would give 0.575.
+fn slack() -> Figures { loaded(cargo(2750), [ballast(25)]) }
+
+fn mistake(text: Str) -> Text {
+  _ = parse(text) catch e { return e.message }
+  "accepted"
+}
+
+test "each field has its figure" {
+  text = each(
+    "name = 'Loaded' and name contains 'load' and name not like 'x%'",
+    "displacement = 5000 and deadweight = 3000 and cargo = 2750 and ballast = 250 and fuel = 0",
+    "draft = 2.5 and draft_fwd = 2.375 and draft_aft = 2.625 and draft_max = draft_aft",
+    "trim = 0.25 and lcg = 49.5 and slack_tanks in (1, 2)",
+    "gm_corrected = 0.475 and GM = 0.475 and kg_corrected = 7.025 and kg = 7.025",
+    "free_surface_moment = 1000 and free_surface_correction = 0.2",
+  )
+  expect parse(text).verdict(slack()) == :passed
+}
+
+test "a ship that's down by the head is deepest forward" {
+  expect parse("trim = -0.3 and draft_max = 2.65").verdict(loaded(cargo(3000, lcg: 51))) == :passed
+}
+
+test "the corrected GM is tested, exactly" {
+  expect parse(each("gm >= 0.5", "gm > 0.475", "gm >= 0.4750001")).verdict(slack()) == :failed
+  expect parse(each("gm >= 0.475", "gm < 1e999", "gm > -1e-999")).verdict(slack()) == :passed
+}
+
+test "a condition that lacks a field is undecided, whatever the rest says" {
+  text =
+    each("gm > 0", "gm != 1", "not gm > 0", "cargo > 0 or gm > 0", "false and 0 < gm", "gm in ()")
+  expect parse(text).verdict(loaded(cargo(3000, vcg: none))) == :undecided([:gm_corrected])
+}
+
+test "a missing field that wasn't asked about doesn't matter" {
+  expect parse("trim = 0").verdict(loaded(cargo(3000, vcg: none))) == :passed
+}
+
+test "a search that can't be answered is refused" {
+  expect mistake("gm_solid > 1")
+    == "gm_solid can't be used: a search always tests the corrected values"
+  expect mistake("true or trym > 1")
+    .starts_with(`there's no field named "trym". The fields are name,`)
+  expect mistake(each("gm > '1'", "gm", "gm in (1, 'a')", "gm = name", "gm > 2027-01-01"))
+    == "gm has to be compared with a number"
+  expect mistake("name = 1") == "name has to be compared with text in quotes"
+  expect mistake("gm contains 1") == "contains is for text, and gm is a number"
+  expect mistake(each("gm = null", "gm != null")).starts_with("null can't be used")
+  expect mistake("gm.any()") == "gm is a single value, and has no parts"
+  expect mistake("^gm > 1") == "the search is nested too deeply, or has a ^ before a field"
+  expect mistake("gm >") == "expected a name or a value at byte 4"
+}
+
+test "the deepest search that's accepted can be answered" {
+  for depth in 0..110 {
+    text = "gm < 0 or gm > 0 and not (".repeat(depth) + "gm != 1" + ")".repeat(depth)
+    query = parse(text) catch _ {
+      expect depth > 20
+      continue
+    }
+
+    expect query.verdict(slack()) == if depth % 2 == 0 { :passed } else { :failed }
+  }
+}
