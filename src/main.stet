@@ -2,15 +2,23 @@
 import cli
 import io
 import system
-import ./booklet
+import ./booklet { Booklet }
+import ./query
 import ./report
+import ./search
 
-// Lists a stability booklet's loading conditions.
+// Searches a stability booklet's loading conditions.
 data Options {
   file: cli.File,  // the booklet, in JSON
+  search: Text?,   // such as "gm_corrected >= 0.35 and draft_max < 6". Without one, all are listed
 }
 
-Options is cli.Cli { file as "BOOKLET" }
+Options is cli.Cli { file as "BOOKLET", search as "SEARCH" }
+
+fn answer(contents: Booklet, options: Options) -> Text {
+  text = options.search else return report.listing(contents)
+  report.findings(contents, search.run(query.parse(text), contents.conditions))
+}
 
 fn complain(exit_code: u8, message: Str) -> u8 {
   io.report(exit_code, "screener: {system.unquoted_line(message)}")
@@ -23,7 +31,7 @@ fn main() -> u8 {
     return complain(1, "{options.file.text()}: {e.message}")
   }
 
-  output = report.listing(contents)
+  output = answer(contents, options) catch e { return complain(2, e.message) }
   io.with_stdout(print => print(output)) catch e {
     return complain(3, "the output is incomplete: {e.text()}")
   }

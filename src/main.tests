@@ -21,6 +21,38 @@ test "every condition is listed" with scenarios {
   with_booklet(() => { expect run_command("coaster.json") == printed(listing) })
 }
 
+// Returns the report's first line and headings, and the name in each row.
+fn outline(arguments: Str) -> List<Text> {
+  result = run_command("coaster.json {arguments}")
+  expect result.exit_code == 0 and result.stderr == ""
+  lines = result.stdout.lines().filter(line => {
+    not ["  ", "Condition ", "Weights "].any(start => line.starts_with(start)) and line != ""
+  })
+
+  lines.map(line => Text(line.cut_text("  ").0))
+}
+
+test "matches and undecided conditions are listed apart" with scenarios {
+  with_booklet(() => {
+    // In the ballast exchange, the solid GM is 0.395 and the corrected GM is -0.001.
+    expect outline("'gm >= 0.35 and draft < 5.6 and cargo > 0'") == [
+      "MV Example: 1 match and 1 undecided, of 8 conditions",
+      "MATCHES",
+      "Containers departure",
+      "UNDECIDED",
+      "Project cargo",
+    ]
+    expect outline("'draft > 7'") == ["MV Example: 0 matches and 0 undecided, of 8 conditions"]
+  })
+}
+
+test "a mistake in the search ends with 2" with scenarios {
+  with_booklet(() => {
+    expect run_command("coaster.json 'gm > high'").exit_code == 2
+    expect run_command("coaster.json gm") == refused(2, "gm has to be compared with a number")
+  })
+}
+
 test "a booklet that's missing or wrong ends with 1" with scenarios {
   with_booklet(() => {
     write_file("empty.json", "\{}")

@@ -1,6 +1,7 @@
 // Lays out conditions as a table, with lines of detail under each row.
 import unicode { Align }
 import ./booklet { Booklet }
+import ./search { Results }
 import ./stability { Figures, Gap }
 import ./tanks { Filling }
 import ./units { Metres }
@@ -11,24 +12,44 @@ const headings: List<Text> = [
   "Condition", "Displacement", "Draft", "Fwd", "Aft", "Trim", "Solid GM", "Corrected GM",
 ]
 
+// A condition, and the lines that say why it's listed where it is.
+type Entry { figures: read Figures, notes: List<Text> = [] }
+
 pub fn listing(booklet: Booklet) -> Text {
   count = booklet.conditions.size.with_noun("condition", "conditions")
-  "{booklet.ship_name}: {count}\n{legend}{section(booklet.conditions)}"
+  entries = booklet.conditions.map(figures => Entry { figures })
+  "{booklet.ship_name}: {count}\n{legend}{section(entries)}"
 }
 
-fn section(conditions: [Figures]) -> Text {
-  if conditions.is_empty() { return "" }
+pub fn findings(booklet: Booklet, results: Results) -> Text {
+  conditions = booklet.conditions
+  matches = results.matches.map(at => Entry { figures: conditions[at] })
+  undecided = results.undecided.map(entry => {
+    lacking = entry.lacking.map(field => field.name).join(", ")
+    Entry { figures: conditions[entry.at], notes: ["lacks:  {lacking}"] }
+  })
+
+  found = matches.size.with_noun("match", "matches")
+  count = conditions.size.with_noun("condition", "conditions")
+  var text = "{booklet.ship_name}: {found} and {undecided.size} undecided, of {count}\n{legend}"
+  if not matches.is_empty() { text.add("\nMATCHES{section(matches)}") }
+  if not undecided.is_empty() { text.add("\nUNDECIDED{section(undecided)}") }
+  text
+}
+
+fn section(entries: [Entry]) -> Text {
+  if entries.is_empty() { return "" }
 
   var rows: List<List<Text>> = [headings]
-  for figures in conditions { rows.push(cells(figures)) }
+  for entry in entries { rows.push(cells(entry.figures)) }
   alignments = List.filled_by(rows[0].size, at => if at == 0 { Align.left } else { Align.right })
   laid_out = unicode.format_table(rows, alignments)
   lines = laid_out.lines()
 
   var text = "\n{lines[0]}\n"
-  for at, figures in conditions {
+  for at, entry in entries {
     text.add("{lines[at + 1]}\n")
-    for detail in details(figures) { text.add("  {detail}\n") }
+    for detail in entry.notes + details(entry.figures) { text.add("  {detail}\n") }
   }
 
   text
