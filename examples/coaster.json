@@ -14,6 +14,10 @@
       {"displacement": 7400, "draft": 6.3, "km": 6.66, "lcb": 48.3, "lcf": 45.8, "mct": 108}
     ]
   },
+  "limits": [
+    {"field": "trim", "name": "aft", "min": 0, "max": 1.5},
+    {"field": "gm_corrected", "name": "comfort", "min": 0.5, "max": 2}
+  ],
   "tanks": [
     {"name": "Fore peak", "kind": "ballast", "capacity": 160, "density": 1.025, "levels": [
       {"percent": 0, "vcg": 0, "lcg": 91.5, "inertia": 0},

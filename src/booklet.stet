@@ -2,14 +2,21 @@
 import json { Json }
 import scan
 import ./moments { Item }
+import ./ranges { Limits }
 import ./stability { Condition, Figures, Ship }
 import ./tanks { Density, Filling, Percent, Tank }
 import ./units { Name }
 
-pub data Booklet { ship_name: Name, conditions: List<Figures> }
+pub data Booklet { ship_name: Name, limits: List<Limits>, conditions: List<Figures> }
 pub data Invalid { message: Text }
 
-data File { ship: Ship, tanks: List<Tank>, conditions: List<ConditionEntry> }
+data File {
+  ship: Ship,
+  limits: List<Limits> = [],
+  tanks: List<Tank>,
+  conditions: List<ConditionEntry>,
+}
+
 File is Json
 
 // `tanks` has no default, so that a condition can't lose all its free surfaces by an oversight.
@@ -21,6 +28,10 @@ pub fn read(source: [u8]) -> Booklet fails Invalid {
   file = json.decode_strict<File>(source) catch e { fail Invalid { message: describe(e, source) } }
   refuse_repeats("the booklet has two tanks", file.tanks.map(tank => tank.name))
   refuse_repeats("the booklet has two conditions", file.conditions.map(entry => entry.name))
+  refuse_repeats(
+    "the booklet has two limits",
+    file.limits.map(limits => "{limits.field.name} {limits.name.lower_ascii()}"),
+  )
 
   tanks_by_name = Map.of(file.tanks, tank => (tank.name, Frozen.of(tank)))
   conditions = file.conditions.map(entry => {
@@ -29,7 +40,7 @@ pub fn read(source: [u8]) -> Booklet fails Invalid {
     }
   })
 
-  Booklet { ship_name: file.ship.name, conditions }
+  Booklet { ship_name: file.ship.name, limits: file.limits, conditions }
 }
 
 fn describe(problem: json.Error, source: [u8]) -> Text {
@@ -51,8 +62,8 @@ fn resolve(entry: ConditionEntry, tanks_by_name: Map<Name, Frozen<Tank>>) -> Con
   Condition { name: entry.name, items: entry.items, fillings }
 }
 
-fn refuse_repeats(problem: Str, names: [Name]) {
-  var seen = Set<Name>()
+fn refuse_repeats(problem: Str, names: [Text]) {
+  var seen = Set<Text>()
   for name in names {
     if seen.has(name) { fail Invalid { message: "{problem} named \"{name}\"" } }
     seen.add(name)

@@ -75,3 +75,14 @@ test "names have to fit together" {
 test "a condition that's too heavy is refused" {
   expect refusal("2750", "5000000") == `condition "Loaded": its displacement is over 5,000,000 t`
 }
+
+test "limits have to be a range of a number, with one meaning" {
+  aft = `{"field": "trim", "name": "aft", "min": 0, "max": 1}`
+  (limits, expected) = each(
+    (aft, "accepted"),
+    ("{aft}, {aft.replace("aft", "Aft")}", `the booklet has two limits named "trim aft"`),
+    (aft.replace("0", "2"), `line 13: "limits[0]": has a min that's above its max`),
+    (aft.replace("trim", "name"), `line 13: "limits[0]": must be for a field that's a number`),
+  )
+  expect refusal(`"conditions"`, "\"limits\": [{limits}], \"conditions\"") == expected
+}

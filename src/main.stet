@@ -7,17 +7,17 @@ import ./query
 import ./report
 import ./search
 
-// Searches a stability booklet's loading conditions.
+// Searches a stability booklet's loading conditions. With no search, lists them all.
 data Options {
   file: cli.File,  // the booklet, in JSON
-  search: Text?,   // such as "gm_corrected >= 0.35 and draft_max < 6". Without one, all are listed
+  search: Text?,   // such as "gm_corrected >= 0.35 and trim between aft limits"
 }
 
 Options is cli.Cli { file as "BOOKLET", search as "SEARCH" }
 
 fn answer(contents: Booklet, options: Options) -> Text {
   text = options.search else return report.listing(contents)
-  report.findings(contents, search.run(query.parse(text), contents.conditions))
+  report.findings(contents, search.run(query.parse(text, contents.limits), contents.conditions))
 }
 
 fn complain(exit_code: u8, message: Str) -> u8 {

@@ -46,6 +46,21 @@ test "matches and undecided conditions are listed apart" with scenarios {
   })
 }
 
+test "the spec's example" with scenarios {
+  with_booklet(() => {
+    expect outline("'gm_corrected >= 0.35 and trim between aft limits'") == [
+      "MV Example: 4 matches and 1 undecided, of 8 conditions",
+      "MATCHES",
+      "Ballast arrival",
+      "Grain departure",
+      "Containers departure",
+      "Steel coils",
+      "UNDECIDED",
+      "Project cargo",
+    ]
+  })
+}
+
 test "a mistake in the search ends with 2" with scenarios {
   with_booklet(() => {
     expect run_command("coaster.json 'gm > high'").exit_code == 2

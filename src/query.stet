@@ -1,13 +1,17 @@
 // A search that the user typed, and its verdict on a loading condition.
 import filters { Filter, Operand, Value }
 import ./fields { Field, Mistake }
+import ./ranges { Limits }
 import ./stability { Figures }
 
 // Only `parse` makes one, so its filter names only known fields, and compares like with like.
 pub type Query { pub readonly filter: Filter, pub readonly asked: List<Field> }
 
-pub fn parse(text: Str) -> Query fails Mistake {
-  filter = filters.parse(text) catch e { fail Mistake { message: e.public_message() } }
+pub fn parse(typed: Str, limits: [Limits] = []) -> Query fails Mistake {
+  text = ranges.expand(typed, limits)
+
+  // The parser's position is in the expanded text, so that's the one to show.
+  filter = filters.parse(text) catch e { fail Mistake { message: "{e.public_message()}: {text}" } }
   paths = filter.paths()
     else fail Mistake { message: "the search is nested too deeply, or has a ^ before a field" }
 

@@ -29,6 +29,13 @@ test "the corrected GM is tested, exactly" {
   expect parse(each("gm >= 0.475", "gm < 1e999", "gm > -1e-999")).verdict(slack()) == :passed
 }
 
+test "between includes both ends" {
+  expect parse(each("trim between 0.25 and 1", "trim between 0 and 0.25")).verdict(slack())
+    == :passed
+  expect parse(each("trim not between 0.25 and 0.25", "trim between 0.251 and 1")).verdict(slack())
+    == :failed
+}
+
 test "a condition that lacks a field is undecided, whatever the rest says" {
   text =
     each("gm > 0", "gm != 1", "not gm > 0", "cargo > 0 or gm > 0", "false and 0 < gm", "gm in ()")
@@ -51,7 +58,7 @@ test "a search that can't be answered is refused" {
   expect mistake(each("gm = null", "gm != null")).starts_with("null can't be used")
   expect mistake("gm.any()") == "gm is a single value, and has no parts"
   expect mistake("^gm > 1") == "the search is nested too deeply, or has a ^ before a field"
-  expect mistake("gm >") == "expected a name or a value at byte 4"
+  expect mistake("gm >") == "expected a name or a value at byte 4: gm >"
 }
 
 test "the deepest search that's accepted can be answered" {
