@@ -96,3 +96,13 @@ pub fn Reading.value(self) -> filters.Value {
     :count(count) => :int(count)
   }
 }
+
+pub fn Reading.printed(self) -> Text {
+  match self {
+    :text(text) => text
+    :length(length) => "{length}"
+    :weight(weight) => "{weight}"
+    :moment(moment) => "{moment}"
+    :count(count) => "{count}"
+  }
+}

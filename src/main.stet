@@ -17,7 +17,8 @@ Options is cli.Cli { file as "BOOKLET", search as "SEARCH" }
 
 fn answer(contents: Booklet, options: Options) -> Text {
   text = options.search else return report.listing(contents)
-  report.findings(contents, search.run(query.parse(text, contents.limits), contents.conditions))
+  asked = query.parse(text, contents.limits)
+  report.findings(contents, asked, search.run(asked, contents.conditions))
 }
 
 fn complain(exit_code: u8, message: Str) -> u8 {

@@ -3,6 +3,7 @@ import server/scenarios { CommandResult, run_command, start_command, write_file 
 
 const coaster: [u8] = embed "../examples/coaster.json"
 const listing: [u8] = embed "../test/listing.out"
+const findings: [u8] = embed "../test/findings.out"
 
 fn with_booklet(scene: fn()) {
   scenarios.run(main, autostart: false, () => {
@@ -48,16 +49,8 @@ test "matches and undecided conditions are listed apart" with scenarios {
 
 test "the spec's example" with scenarios {
   with_booklet(() => {
-    expect outline("'gm_corrected >= 0.35 and trim between aft limits'") == [
-      "MV Example: 4 matches and 1 undecided, of 8 conditions",
-      "MATCHES",
-      "Ballast arrival",
-      "Grain departure",
-      "Containers departure",
-      "Steel coils",
-      "UNDECIDED",
-      "Project cargo",
-    ]
+    expect run_command("coaster.json 'gm_corrected >= 0.35 and trim between aft limits'")
+      == printed(findings)
   })
 }
 

@@ -1,6 +1,8 @@
 // Lays out conditions as a table, with lines of detail under each row.
 import unicode { Align }
 import ./booklet { Booklet }
+import ./query { Query }
+import ./reasons
 import ./search { Results }
 import ./stability { Figures, Gap }
 import ./tanks { Filling }
@@ -21,9 +23,14 @@ pub fn listing(booklet: Booklet) -> Text {
   "{booklet.ship_name}: {count}\n{legend}{section(entries)}"
 }
 
-pub fn findings(booklet: Booklet, results: Results) -> Text {
+pub fn findings(booklet: Booklet, asked: Query, results: Results) -> Text {
   conditions = booklet.conditions
-  matches = results.matches.map(at => Entry { figures: conditions[at] })
+  matches = results.matches.map(at => {
+    why = reasons.explain(asked, conditions[at])
+    passed = if why.is_empty() { "every condition passes this search" } else { why.join(", ") }
+    Entry { figures: conditions[at], notes: ["passed: {passed}"] }
+  })
+
   undecided = results.undecided.map(entry => {
     lacking = entry.lacking.map(field => field.name).join(", ")
     Entry { figures: conditions[entry.at], notes: ["lacks:  {lacking}"] }

@@ -23,6 +23,9 @@ expect_text() {
 expect_exit 0 "$PROGRAM" "$booklet"
 diff "$here/listing.out" out
 
+expect_exit 0 "$PROGRAM" "$booklet" 'gm_corrected >= 0.35 and trim between aft limits'
+diff "$here/findings.out" out
+
 expect_exit 1 "$PROGRAM" missing
 expect_text err 'no such file or folder'
 
