@@ -3,22 +3,33 @@ import cli
 import io
 import system
 import ./booklet { Booklet }
+import ./fields { Mistake }
+import ./order
 import ./query
 import ./report
 import ./search
 
 // Searches a stability booklet's loading conditions. With no search, lists them all.
 data Options {
-  file: cli.File,  // the booklet, in JSON
-  search: Text?,   // such as "gm_corrected >= 0.35 and trim between aft limits"
+  file: cli.File,      // the booklet, in JSON
+  search: Text?,       // such as "gm_corrected >= 0.35 and trim between aft limits"
+  sort: cli.AnyText?,  // such as "-gm,trim", where a minus means largest first
 }
 
-Options is cli.Cli { file as "BOOKLET", search as "SEARCH" }
+Options is cli.Cli {
+  file as "BOOKLET", search as "SEARCH", sort as "-s --sort FIELDS"
+}
 
-fn answer(contents: Booklet, options: Options) -> Text {
-  text = options.search else return report.listing(contents)
+fn answer(take contents: Booklet, options: Options) -> Text {
+  keys = order.parse(options.sort?.text() else "") catch e {
+    fail Mistake { message: "--sort: {e.message}" }
+  }
+
+  order.sort(edit contents.conditions, keys)
+
+  text = options.search else return report.listing(contents, keys)
   asked = query.parse(text, contents.limits)
-  report.findings(contents, asked, search.run(asked, contents.conditions))
+  report.findings(contents, asked, search.run(asked, contents.conditions), keys)
 }
 
 fn complain(exit_code: u8, message: Str) -> u8 {

@@ -27,7 +27,7 @@ fn outline(arguments: Str) -> List<Text> {
   result = run_command("coaster.json {arguments}")
   expect result.exit_code == 0 and result.stderr == ""
   lines = result.stdout.lines().filter(line => {
-    not ["  ", "Condition ", "Weights "].any(start => line.starts_with(start)) and line != ""
+    not ["  ", "name ", "Weights "].any(start => line.starts_with(start)) and line != ""
   })
 
   lines.map(line => Text(line.cut_text("  ").0))
@@ -51,6 +51,23 @@ test "the spec's example" with scenarios {
   with_booklet(() => {
     expect run_command("coaster.json 'gm_corrected >= 0.35 and trim between aft limits'")
       == printed(findings)
+  })
+}
+
+test "matches are sorted as asked, and the sort field is shown" with scenarios {
+  with_booklet(() => {
+    expect outline("'cargo > 4000' --sort -cargo,gm")[2..]
+      == ["Grain arrival", "Grain departure", "Steel coils"]
+    expect run_command("coaster.json -s fuel").stdout.contains("gm_corrected     fuel\n")
+    expect run_command("coaster.json --sort 'gm desc'")
+      == refused(2, "--sort: expected the end at byte 3")
+  })
+}
+
+test "a match that lacks the sort field is still a match" with scenarios {
+  with_booklet(() => {
+    expect outline("'trim > 1' --sort -gm")[1..]
+      == ["MATCHES", "Ballast arrival", "Ballast departure", "Project cargo"]
   })
 }
 

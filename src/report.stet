@@ -1,29 +1,39 @@
 // Lays out conditions as a table, with lines of detail under each row.
 import unicode { Align }
 import ./booklet { Booklet }
+import ./fields { Field, Reading }
+import ./order { SortKey }
 import ./query { Query }
 import ./reasons
 import ./search { Results }
 import ./stability { Figures, Gap }
 import ./tanks { Filling }
-import ./units { Metres }
 
 const legend = "Weights are in tonnes and lengths in metres. Trim is positive by the stern.\n"
 
-const headings: List<Text> = [
-  "Condition", "Displacement", "Draft", "Fwd", "Aft", "Trim", "Solid GM", "Corrected GM",
+type Column = field(Field) | gm_solid
+
+const usual_columns: List<Column> = [
+  :field(:name),
+  :field(:displacement),
+  :field(:draft),
+  :field(:draft_fwd),
+  :field(:draft_aft),
+  :field(:trim),
+  :gm_solid,
+  :field(:gm_corrected),
 ]
 
 // A condition, and the lines that say why it's listed where it is.
 type Entry { figures: read Figures, notes: List<Text> = [] }
 
-pub fn listing(booklet: Booklet) -> Text {
+pub fn listing(booklet: Booklet, keys: [SortKey]) -> Text {
   count = booklet.conditions.size.with_noun("condition", "conditions")
   entries = booklet.conditions.map(figures => Entry { figures })
-  "{booklet.ship_name}: {count}\n{legend}{section(entries)}"
+  "{booklet.ship_name}: {count}\n{legend}{section(entries, keys)}"
 }
 
-pub fn findings(booklet: Booklet, asked: Query, results: Results) -> Text {
+pub fn findings(booklet: Booklet, asked: Query, results: Results, keys: [SortKey]) -> Text {
   conditions = booklet.conditions
   matches = results.matches.map(at => {
     why = reasons.explain(asked, conditions[at])
@@ -39,17 +49,21 @@ pub fn findings(booklet: Booklet, asked: Query, results: Results) -> Text {
   found = matches.size.with_noun("match", "matches")
   count = conditions.size.with_noun("condition", "conditions")
   var text = "{booklet.ship_name}: {found} and {undecided.size} undecided, of {count}\n{legend}"
-  if not matches.is_empty() { text.add("\nMATCHES{section(matches)}") }
-  if not undecided.is_empty() { text.add("\nUNDECIDED{section(undecided)}") }
+  if not matches.is_empty() { text.add("\nMATCHES{section(matches, keys)}") }
+  if not undecided.is_empty() { text.add("\nUNDECIDED{section(undecided, keys)}") }
   text
 }
 
-fn section(entries: [Entry]) -> Text {
+// A field that the rows are sorted by gets a column too.
+fn section(entries: [Entry], keys: [SortKey]) -> Text {
   if entries.is_empty() { return "" }
 
-  var rows: List<List<Text>> = [headings]
-  for entry in entries { rows.push(cells(entry.figures)) }
-  alignments = List.filled_by(rows[0].size, at => if at == 0 { Align.left } else { Align.right })
+  var columns = copy usual_columns
+  for key in keys { columns.push_unique(:field(key.field)) }
+
+  var rows: List<List<Text>> = [columns.map(column => column.heading())]
+  for entry in entries { rows.push(columns.map(column => column.cell(entry.figures))) }
+  alignments = List.filled_by(columns.size, at => if at == 0 { Align.left } else { Align.right })
   laid_out = unicode.format_table(rows, alignments)
   lines = laid_out.lines()
 
@@ -62,21 +76,17 @@ fn section(entries: [Entry]) -> Text {
   text
 }
 
-fn cells(figures: Figures) -> List<Text> {
-  [
-    figures.name,
-    "{figures.displacement}",
-    length_cell(figures.draft),
-    length_cell(figures.waterline?.forward),
-    length_cell(figures.waterline?.aft),
-    length_cell(figures.waterline?.trim()),
-    length_cell(figures.gm_solid()),
-    length_cell(figures.gm_corrected()),
-  ]
+fn Column.heading(self) -> Text {
+  if self is :field(field) { field.name } else { "gm_solid" }
 }
 
-fn length_cell(length: Metres?) -> Text {
-  if length is some(known) { "{known}" } else { "?" }
+fn Column.cell(self, figures: Figures) -> Text {
+  reading = match self {
+    :field(field) => field.read(figures)
+    :gm_solid => figures.gm_solid().map(gm => Reading.length(gm))
+  }
+
+  reading?.printed() else "?"
 }
 
 fn details(figures: Figures) -> List<Text> {

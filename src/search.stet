@@ -3,7 +3,7 @@ import ./fields { Field }
 import ./query { Query }
 import ./stability { Figures }
 
-// `at` is a condition's position in the booklet.
+// `at` is a condition's position among those that were searched. Both lists keep that order.
 pub data Undecided { at: Size, lacking: List<Field> }
 pub data Results { matches: List<Size>, undecided: List<Undecided> }
 
