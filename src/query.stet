@@ -8,6 +8,7 @@ import ./stability { Figures }
 pub type Query { pub readonly filter: Filter, pub readonly asked: List<Field> }
 
 pub fn parse(typed: Str, limits: [Limits] = []) -> Query fails Mistake {
+  if typed.is_blank() { fail Mistake { message: "the search is blank" } }
   text = ranges.expand(typed, limits)
 
   // The parser's position is in the expanded text, so that's the one to show.
@@ -31,7 +32,10 @@ fn check(filter: Filter) fails Mistake {
         fail Mistake { message: "{comparison.name} is for text, and {label(left)} is a number" }
       }
     }
-    :one_of(left, values) => for value in values { check_alike(left, :value(value)) }
+    :one_of(left, values) => {
+      if values.is_empty() { fail Mistake { message: "the list after `in` is empty" } }
+      for value in values { check_alike(left, :value(value)) }
+    }
     :is_null(_) => fail Mistake {
       message: "null can't be used: a condition that lacks a field is listed as undecided",
     }

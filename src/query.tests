@@ -38,7 +38,7 @@ test "between includes both ends" {
 
 test "a condition that lacks a field is undecided, whatever the rest says" {
   text =
-    each("gm > 0", "gm != 1", "not gm > 0", "cargo > 0 or gm > 0", "false and 0 < gm", "gm in ()")
+    each("gm > 0", "gm != 1", "not gm > 0", "cargo > 0 or gm > 0", "false and 0 < gm", "gm in (1)")
   expect parse(text).verdict(loaded(cargo(3000, vcg: none))) == :undecided([:gm_corrected])
 }
 
@@ -56,6 +56,8 @@ test "a search that can't be answered is refused" {
   expect mistake("name = 1") == "name has to be compared with text in quotes"
   expect mistake("gm contains 1") == "contains is for text, and gm is a number"
   expect mistake(each("gm = null", "gm != null")).starts_with("null can't be used")
+  expect mistake(each("gm in ()", "true not in ()")) == "the list after `in` is empty"
+  expect mistake(each("", " ")) == "the search is blank"
   expect mistake("gm.any()") == "gm is a single value, and has no parts"
   expect mistake("^gm > 1") == "the search is nested too deeply, or has a ^ before a field"
   expect mistake("gm >") == "expected a name or a value at byte 4: gm >"

@@ -27,3 +27,20 @@ test "a negated test is worded as what's true" {
 }
 
 test "a search that tests nothing has no reasons" { expect why("true") == "" }
+
+test "any search that's accepted can be explained" {
+  operands = ["gm", "name", "slack_tanks", "1", "0.5", "'a'", "true", "null", "2027-01-01", "gm.x"]
+  var texts = List<Text>()
+  for left in operands {
+    texts.extend([left, "{left} in ()", "{left} between 0 and 1"])
+    for right in operands {
+      texts.push("{left} in ({right})")
+      for word in ["=", "!=", "<", "contains", "like"] { texts.push("{left} {word} {right}") }
+    }
+  }
+
+  for text in texts {
+    _ = query.parse(text) catch _ { continue }
+    expect why("not ({text})") == why(text)
+  }
+}
