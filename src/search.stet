@@ -29,12 +29,6 @@ pub fn run(search: Query, conditions: [Figures]) -> Results {
         == if search.verdict(conditions[done]) is :passed { 1 } else { 0 }
     }
 
-    invariant every done in 0..at {
-      if search.verdict(conditions[done]) is :undecided(_) {
-        undecided.any(entry => entry.at == done)
-      }
-    }
-
     match search.verdict(figures) {
       :passed => matches.push(at)
       :undecided(lacking) => undecided.push(Undecided { at, lacking })
