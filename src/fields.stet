@@ -51,6 +51,13 @@ pub type Reading = text(Text) | length(Metres) | weight(Tonnes) | moment(TonneMe
 
 // Returns none if the condition lacks this field.
 pub fn Field.read(self, figures: Figures) -> Reading? {
+  // A condition lacks GM or KG only if a figure that it comes from is missing.
+  claim if self is :gm_corrected {
+    (result is none) == (figures.km is none or figures.kg_solid is none)
+  }
+
+  claim if self is :kg_corrected { (result is none) == (figures.kg_solid is none) }
+
   // The GM and KG that a search sees have the free-surface correction in them.
   claim if self is :gm_corrected and result is some(reading) {
     reading is :length(gm)
