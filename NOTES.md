@@ -24,3 +24,23 @@
 6. Every condition that passes is listed once, in the order I asked for, with true reasons and all
    of its slack tanks.
 7. The displacement, drafts, trim and GM are what I'd get by hand from the booklet.
+
+## Other rules
+- Tables are interpolated on straight lines, and never extrapolated. KM is the even-keel one, and
+  there's no correction for list or for the density of the water outside.
+- Figures are worked to a millimetre and a kilogram, and a search tests just the printed figure.
+  KM is rounded down, and KG, a tank's vcg and the correction are rounded up. So GM can be a few
+  millimetres under a hand calculation's. Other figures are rounded to the nearest.
+- A booklet's numbers may have 3 decimal places, a percent 2 and a density 4. More are refused, so
+  that 99.999% can't become pressed full.
+- Numbers far beyond any ship's are refused, such as a displacement over 5,000,000 t, a length over
+  1,000 m or a density over 5 t/m³. So is a negative weight.
+- One mistake refuses the whole booklet. That includes an unknown key, an unknown tank, a repeated
+  name of a tank, a condition or limits, and a tank whose inertia is 0 at every level.
+- An item that weighs nothing needs no centres.
+- A search is refused if it names an unknown field, compares text with a number, tests for `null`,
+  has an empty list, or has a `between` whose larger number comes first.
+- Field names, keywords and the names of limits may be typed in either case. `name = "…"` is exact,
+  while `contains`, `starts_with` and `like` ignore the case of ASCII letters.
+- Ties in a sort keep the booklet's order, and names are sorted without regard to case. The
+  undecided conditions are sorted too.
