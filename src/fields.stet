@@ -28,6 +28,17 @@ pub type Field =
 pub data Mistake { message: Text }
 
 pub fn find(word: Str) -> Field? {
+  // A field is found by its name, in either case, and the short names mean the corrected figures.
+  claim every field: Field {
+    (result == field)
+      == (word.lower_ascii() == field.name
+        or word.lower_ascii() == "gm" and field is :gm_corrected
+        or word.lower_ascii() == "kg" and field is :kg_corrected)
+  }
+
+  // No word reaches the solid figures.
+  claim if word.lower_ascii() == "gm_solid" or word.lower_ascii() == "kg_solid" { result is none }
+
   match word.lower_ascii() {
     "gm" => :gm_corrected
     "kg" => :kg_corrected
@@ -36,6 +47,8 @@ pub fn find(word: Str) -> Field? {
 }
 
 pub fn named(word: Str) -> Field fails Mistake {
+  claim if find(word) is some(field) { succeeds and result == field } else { fails }
+
   if find(word) is some(field) { return field }
   if word.lower_ascii() is "gm_solid" | "kg_solid" {
     fail Mistake { message: "{word} can't be used: a search always tests the corrected values" }

@@ -1,4 +1,5 @@
 // A search that the user typed, and its verdict on a loading condition.
+import decimal { Unbounded }
 import filters { Filter, Operand, Value }
 import ./fields { Field, Mistake }
 import ./ranges { Limits }
@@ -68,6 +69,25 @@ fn label(operand: Operand) -> Text {
 }
 
 pub fn value_of(name: filters.Name, figures: Figures) -> Value? {
+  // Nothing stands in for a field that the condition lacks.
+  claim (result is not none)
+    == (fields.find(name.text) is some(field) and field.read(figures) is not none)
+
+  // However GM or KG is typed, the value that's tested has the free-surface correction in it.
+  claim if name.text.lower_ascii() == "gm" or name.text.lower_ascii() == "gm_corrected" {
+    if figures.km is some(km) and figures.kg_solid is some(kg) {
+      result is some(:decimal(tested))
+        and identical(tested, Unbounded.of(km - kg - figures.free_surface_correction))
+    }
+  }
+
+  claim if name.text.lower_ascii() == "kg" or name.text.lower_ascii() == "kg_corrected" {
+    if figures.kg_solid is some(kg) {
+      result is some(:decimal(tested))
+        and identical(tested, Unbounded.of(kg + figures.free_surface_correction))
+    }
+  }
+
   field = try fields.find(name.text)
   field.read(figures)?.value()
 }
