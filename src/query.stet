@@ -7,6 +7,24 @@ import ./stability { Figures }
 
 // Only `parse` makes one, so its filter names only known fields, and compares like with like.
 pub type Query { pub readonly filter: Filter, pub readonly asked: List<Field> }
+  // `asked` has each field that the filter names, once, and no other.
+  claim every field: Field {
+    @asked.count_of(field) == if names(@filter, field) { 1 } else { 0 }
+  }
+
+// True if the field is named anywhere in the filter, even where it couldn't change the answer.
+pub spec fn names(filter: Filter, field: Field) -> Bool {
+  match filter {
+    :all_of(parts) | :any_of(parts) | :none_of(parts) => any part in parts { names(part, field) }
+    :compare(left, _, right) => stands_for(left, field) or stands_for(right, field)
+    :one_of(operand, _) | :is_null(operand) => stands_for(operand, field)
+    :exists(name, inner) => fields.find(name.text) == field or names(inner, field)
+  }
+}
+
+spec fn stands_for(operand: Operand, field: Field) -> Bool {
+  operand is :field(name) and fields.find(name.text) == field
+}
 
 pub fn parse(typed: Str, limits: [Limits] = []) -> Query fails Mistake {
   if typed.is_blank() { fail Mistake { message: "the search is blank" } }
@@ -17,10 +35,44 @@ pub fn parse(typed: Str, limits: [Limits] = []) -> Query fails Mistake {
   paths = filter.paths()
     else fail Mistake { message: "the search is nested too deeply, or has a ^ before a field" }
 
-  var asked = List<Field>()
-  for path in paths { asked.push_unique(fields.named(path.join("."))) }
+  for path in paths { _ = fields.named(path.join(".")) }
   check(filter)
-  Query { filter, asked }
+
+  // `paths` has these fields too, but it has no claims, so a proof can't tell that it has them all.
+  Query { filter, asked: without_repeats(fields_in(filter)) }
+}
+
+// Returns the fields in the order that they're named, with repeats.
+fn fields_in(filter: Filter) -> List<Field> {
+  claim every field: Field { result.has(field) == names(filter, field) }
+
+  match filter {
+    :all_of(parts) | :any_of(parts) | :none_of(parts) => parts.flat_map(part => fields_in(part))
+    :compare(left, _, right) => field_in(left) + field_in(right)
+    :one_of(operand, _) | :is_null(operand) => field_in(operand)
+    :exists(name, inner) => field_in(:field(name)) + fields_in(inner)
+  }
+}
+
+fn field_in(operand: Operand) -> List<Field> {
+  if operand is :field(name) and fields.find(name.text) is some(field) { [field] } else { [] }
+}
+
+fn without_repeats(named: [Field]) -> List<Field> {
+  claim every field: Field {
+    result.count_of(field) == if named.has(field) { 1 } else { 0 }
+  }
+
+  var kept = List<Field>()
+  for at, next in named {
+    invariant every field: Field {
+      kept.count_of(field) == if named[..at].has(field) { 1 } else { 0 }
+    }
+
+    kept.push_unique(next)
+  }
+
+  kept
 }
 
 // Refuses any test that no condition could answer. It would otherwise look like a real result.
@@ -103,6 +155,14 @@ pub type Verdict = passed | failed | undecided(lacking: List<Field>)
 pub fn Query.verdict(self, figures: Figures) -> Verdict {
   // A condition is undecided exactly when it lacks a field that was asked about.
   claim (result is :undecided(_)) == any field in @asked { field.read(figures) is none }
+
+  // It's then said to lack each missing field that the search names, once, and no other.
+  claim if result is :undecided(lacking) {
+    every field: Field {
+      lacking.count_of(field)
+        == if names(@filter, field) and field.read(figures) is none { 1 } else { 0 }
+    }
+  }
 
   // Any other condition passes exactly when the filter is true of its fields.
   claim if result is not :undecided(_) { (result is :passed) == holds(@filter, figures) }

@@ -42,6 +42,12 @@ test "a condition that lacks a field is undecided, whatever the rest says" {
   expect parse(text).verdict(loaded(cargo(3000, vcg: none))) == :undecided([:gm_corrected])
 }
 
+test "each missing field is given once, in the order it's first named" {
+  text = "not (1 < trim or cargo > 0 and GM in (1)) or kg between 0 and 1 or gm_corrected > trim"
+  expect parse(text).verdict(loaded(cargo(3000, vcg: none, lcg: none)))
+    == :undecided([:trim, :gm_corrected, :kg_corrected])
+}
+
 test "a missing field that wasn't asked about doesn't matter" {
   expect parse("trim = 0").verdict(loaded(cargo(3000, vcg: none))) == :passed
 }
