@@ -7,6 +7,14 @@ import ./stability { Figures }
 pub data Undecided { at: Size, lacking: List<Field> }
 pub data Results { matches: List<Size>, undecided: List<Undecided> }
 
+spec fn lacks_named(search: Query, figures: Figures, field: Field) -> Bool {
+  query.names(search.filter, field) and field.read(figures) is none
+}
+
+spec fn lacks_a_named_field(search: Query, figures: Figures) -> Bool {
+  any field: Field { lacks_named(search, figures, field) }
+}
+
 pub fn run(search: Query, conditions: [Figures]) -> Results {
   // A condition is listed once if it passes, and otherwise isn't a match.
   claim every at, figures in conditions {
@@ -21,12 +29,38 @@ pub fn run(search: Query, conditions: [Figures]) -> Results {
     }
   }
 
+  // No other is listed as undecided, and none is listed twice.
+  claim every at, figures in conditions {
+    result.undecided.count(entry => entry.at == at)
+      == if lacks_a_named_field(search, figures) { 1 } else { 0 }
+  }
+
+  // Each is said to lack just the missing fields that the search names, once each.
+  claim every entry in result.undecided {
+    entry.at < conditions.size and every field: Field {
+      entry.lacking.count_of(field)
+        == if lacks_named(search, conditions[entry.at], field) { 1 } else { 0 }
+    }
+  }
+
+  // Both lists keep the conditions' order.
+  claim every found in result.matches { found < conditions.size }
+  claim result.matches.strictly_sorted((first, second) => first < second)
+  claim result.undecided.strictly_sorted((first, second) => first.at < second.at)
+
   var matches = List<Size>(), undecided = List<Undecided>()
   for at, figures in conditions {
     invariant every found in matches { found < at }
     invariant every done in 0..at {
       matches.count(found => found == done)
         == if search.verdict(conditions[done]) is :passed { 1 } else { 0 }
+    }
+
+    invariant every entry in undecided { entry.at < at }
+    invariant undecided.strictly_sorted((first, second) => first.at < second.at)
+    invariant every done in 0..at {
+      undecided.count(entry => entry.at == done)
+        == if lacks_a_named_field(search, conditions[done]) { 1 } else { 0 }
     }
 
     match search.verdict(figures) {
