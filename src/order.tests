@@ -1,4 +1,4 @@
-import ./barge { cargo, loaded }
+import ./barge { ballast, cargo, loaded }
 
 fn names_sorted_by(text: Str) -> Text {
   var conditions: List<Figures> = [
@@ -24,6 +24,12 @@ test "ties go to the next field, and then keep the booklet's order" {
 }
 
 test "names are sorted without regard to case" { expect names_sorted_by("name") == "aBcd" }
+
+test "slack tanks are sorted by their number, and by their moment" {
+  var conditions = [2, 10, 0].map(count => loaded(cargo(0), List.filled(count, ballast(1))))
+  sort(edit conditions, parse(each("-slack_tanks", "-free_surface_moment")))
+  expect conditions.map(figures => figures.slack_tanks.size) == [10, 2, 0]
+}
 
 test "an order that can't be read is refused" {
   expect parse(each("gm desc", "trym", "gm.x", "gm_solid")) fails Mistake { .. }
