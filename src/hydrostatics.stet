@@ -1,5 +1,5 @@
 // How the hull floats, from the booklet's even-keel hydrostatic table.
-import ./tables
+import ./tables { is_nearest, is_rounded_down, on_line }
 import ./units { Displacement, Metres, Position, TonneMetres }
 
 pub type Length = Metres where 0 < it <= 1000
@@ -21,6 +21,15 @@ pub type Table = List<Row>
 // Returns none if the table doesn't reach this displacement. KM is rounded down, which is the safe
 // side for GM.
 pub fn row_at(rows: Table, displacement: Displacement) -> Row? {
+  // The table answers for every displacement from its first row to its last, and for no other.
+  claim (result is not none) == reaches(rows, displacement)
+
+  // The answer is on the straight line between the rows on either side.
+  claim if result is some(row) {
+    row.displacement == displacement
+      and any at in 1..rows.size { is_between(rows[at - 1], row, rows[at]) }
+  }
+
   point = try tables.locate(rows, row => row.displacement.units, displacement.units)
   Row {
     displacement,
@@ -30,6 +39,25 @@ pub fn row_at(rows: Table, displacement: Displacement) -> Row? {
     lcf: point.value(row => row.lcf, :half_even),
     mct: point.value(row => row.mct, :half_even),
   }
+}
+
+pub spec fn reaches(rows: Table, displacement: Displacement) -> Bool {
+  rows[0].displacement <= displacement <= rows[rows.size - 1].displacement
+}
+
+spec fn is_between(below: Row, row: Row, above: Row) -> Bool {
+  part = row.displacement.units - below.displacement.units
+  whole = above.displacement.units - below.displacement.units
+  0 <= part <= whole
+    and is_nearest(
+      row.draft.units,
+      on_line(below.draft.units, above.draft.units, part, whole),
+      whole,
+    )
+    and is_rounded_down(row.km.units, on_line(below.km.units, above.km.units, part, whole), whole)
+    and is_nearest(row.lcb.units, on_line(below.lcb.units, above.lcb.units, part, whole), whole)
+    and is_nearest(row.lcf.units, on_line(below.lcf.units, above.lcf.units, part, whole), whole)
+    and is_nearest(row.mct.units, on_line(below.mct.units, above.mct.units, part, whole), whole)
 }
 
 // The drafts at the perpendiculars.
@@ -45,6 +73,18 @@ pub fn Row.waterline(self, lbp: Length, lcg: Position) -> Waterline {
   // The ship is never deeper at the end that's away from its weight.
   claim if lcg <= @lcb { result.forward <= @draft <= result.aft }
   claim if lcg >= @lcb { result.aft <= @draft <= result.forward }
+
+  // The trim is the trimming moment over the mct, and the draft at the LCF stays as it was.
+  claim is_nearest(
+    result.aft.units - result.forward.units,
+    (@lcb.units - lcg.units) * @displacement.units,
+    100 * @mct.units,
+  )
+  claim is_nearest(
+    result.aft.units - @draft.units,
+    (result.aft.units - result.forward.units) * @lcf.units,
+    lbp.units,
+  )
 
   trim = (@lcb - lcg).mul_div(@displacement.units, 100 * @mct.units, :half_even)
     else panic("the ranges of a row keep the trim small")

@@ -32,3 +32,22 @@ pub fn Point.value<Row, D: Decimal>(self, column: fn(Row) -> D, rounding: Round)
     else panic("a table's keys are rising")
   D.units(Int(units))
 }
+
+// The rest is for claims. This is `whole` times the value that's `part / whole` of the way from
+// `low` to `high`, so that nothing is rounded.
+pub spec fn on_line(low: Int, high: Int, part: Int, whole: Int) -> Int {
+  low * whole + (high - low) * part
+}
+
+// Each of these says how `value` was rounded from `numerator / denominator`.
+pub spec fn is_nearest(value: Int, numerator: Int, denominator: Int) -> Bool {
+  -denominator <= 2 * (value * denominator - numerator) <= denominator
+}
+
+pub spec fn is_rounded_down(value: Int, numerator: Int, denominator: Int) -> Bool {
+  value * denominator <= numerator < (value + 1) * denominator
+}
+
+pub spec fn is_rounded_up(value: Int, numerator: Int, denominator: Int) -> Bool {
+  (value - 1) * denominator < numerator <= value * denominator
+}

@@ -1,5 +1,5 @@
 // Tanks, what their contents weigh, and the rule for free surfaces.
-import ./tables
+import ./tables { is_nearest, is_rounded_up, on_line }
 import ./units { Kind, Metres, Name, Position, TonneMetres, Tonnes, Weight }
 
 pub type Hundredths = Decimal(2)
@@ -36,6 +36,13 @@ pub data Filling { tank: Frozen<Tank>, percent: Percent, density: Density }
 pub fn Filling.is_slack(self) -> Bool { 0 < @percent < 100 }
 
 pub fn Filling.weight(self) -> Weight {
+  // It's the volume times the density, to the nearest kilogram.
+  claim is_nearest(
+    result.units,
+    1000 * @tank.capacity.units * @percent.units * @density.units,
+    1000 * 100 * 100 * 10_000,
+  )
+
   // The product has 3 + 2 + 4 decimal places and is a percentage, and a weight has 3 places.
   kilograms = (@tank.capacity.units * @percent.units).mul_div(
     @density.units,
@@ -47,11 +54,30 @@ pub fn Filling.weight(self) -> Weight {
 
 // Returns the contents' vcg and lcg. The vcg is rounded up, which is the safe side for GM.
 pub fn Filling.centre(self) -> (Position, Position) {
+  // Both are on the straight line between the levels on either side of the filling.
+  claim any at in 1..@tank.levels.size {
+    is_between(@tank.levels[at - 1], @tank.levels[at], @percent, result.0, result.1)
+  }
+
   point = tables.locate(@tank.levels, level => level.percent.units, @percent.units)
     else panic("a tank's levels cover all fillings")
   vcg = point.value(level => level.vcg, :ceiling)
   lcg = point.value(level => level.lcg, :half_even)
   (vcg, lcg)
+}
+
+spec fn is_between(
+  below: Level,
+  above: Level,
+  percent: Percent,
+  vcg: Position,
+  lcg: Position,
+) -> Bool {
+  part = percent.units - below.percent.units
+  whole = above.percent.units - below.percent.units
+  0 <= part <= whole
+    and is_rounded_up(vcg.units, on_line(below.vcg.units, above.vcg.units, part, whole), whole)
+    and is_nearest(lcg.units, on_line(below.lcg.units, above.lcg.units, part, whole), whole)
 }
 
 // Inertia is linear between levels, so its largest value over all fillings is at one of them.
