@@ -1,4 +1,5 @@
 // Adds up weights and their moments, to find the centre of gravity.
+import ./tables { is_nearest, is_rounded_up }
 import ./units { Displacement, Kind, Metres, Name, Position, Tonnes, Weight }
 
 // A weight on board. The booklet may leave out either of its centres.
@@ -34,6 +35,18 @@ pub fn total(items: [Item]) -> Total? {
     (found.kg is none) == items.any(item => item.weight > 0 and item.vcg is none)
       and (found.lcg is none) == items.any(item => item.weight > 0 and item.lcg is none)
   }
+
+  // The sums are exact, though they're floats. The prover doesn't follow exact rounding.
+  tested claim if result is some(found) {
+    kilograms = items.sum(item => item.weight.units)
+    vertical = items.sum(item => item.weight.units * (item.vcg?.units else 0))
+    longitudinal = items.sum(item => item.weight.units * (item.lcg?.units else 0))
+    found.displacement.units == kilograms
+      and (if found.kg is some(kg) { is_rounded_up(kg.units, vertical, kilograms) })
+      and (if found.lcg is some(lcg) { is_nearest(lcg.units, longitudinal, kilograms) })
+  }
+
+  tested claim (result is not none) == (0 < items.sum(item => item.weight.units) <= 5_000_000_000)
 
   var sum = Moments { weight: 0, vertical: 0, longitudinal: 0 }
   for item in items { sum += item.moments() }

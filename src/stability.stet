@@ -1,5 +1,5 @@
 // Works out the figures of one loading condition.
-import ./hydrostatics { Length, Waterline }
+import ./hydrostatics { Length, Waterline, reaches }
 import ./moments { Item }
 import ./tanks { Filling }
 import ./units { Displacement, Kind, Metres, Name, Position, TonneMetres, Tonnes }
@@ -61,6 +61,30 @@ pub table TooLarge | message: Str {
   free_surface     | "its free-surface moments add up to over 10,000,000,000 t·m"
 }
 
+pub spec fn has_every_vcg(items: [Item]) -> Bool {
+  every item in items { item.weight == 0 or item.vcg is not none }
+}
+
+pub spec fn has_every_lcg(items: [Item]) -> Bool {
+  every item in items { item.weight == 0 or item.lcg is not none }
+}
+
+spec fn is_gap(gap: Gap, items: [Item], is_in_table: Bool) -> Bool {
+  match gap {
+    :no_vcg(name) => any item in items {
+      item.name == name and item.weight != 0 and item.vcg is none
+    }
+    :no_lcg(name) => any item in items {
+      item.name == name and item.weight != 0 and item.lcg is none
+    }
+    :outside_hydrostatics => not is_in_table
+  }
+}
+
+spec fn kilograms_of(items: [Item], kind: Kind) -> Int {
+  items.sum(item => if item.kind == kind { item.weight.units } else { 0 })
+}
+
 pub fn work_out(ship: Ship, condition: Condition) -> Figures fails TooLarge {
   // Every tank's moment is counted, once.
   claim if succeeds {
@@ -79,6 +103,51 @@ pub fn work_out(ship: Ship, condition: Condition) -> Figures fails TooLarge {
   claim if succeeds {
     (result.free_surface_correction > 0)
       == condition.fillings.any(filling => filling.percent != 0 and filling.percent != 100)
+  }
+
+  // The totals are those of everything on board.
+  claim if succeeds {
+    weights = all_weights(ship, condition)
+    moments.total(weights) is some(total)
+      and (result.displacement, result.kg_solid, result.lcg)
+        == (total.displacement, total.kg, total.lcg)
+      and result.deadweight == total.displacement - ship.lightship.weight
+      and result.cargo.units == kilograms_of(weights, :cargo)
+      and result.ballast.units == kilograms_of(weights, :ballast)
+      and result.fuel.units == kilograms_of(weights, :fuel)
+  }
+
+  // The slack tanks are all those that are neither empty nor pressed full, in the booklet's order.
+  claim if succeeds {
+    identical(
+      result.slack_tanks,
+      condition.fillings.filter(filling => filling.percent != 0 and filling.percent != 100),
+    )
+  }
+
+  // A figure is missing exactly when the booklet lacks something that it's worked out from.
+  claim if succeeds {
+    (result.kg_solid is not none) == has_every_vcg(condition.items)
+      and (result.lcg is not none) == has_every_lcg(condition.items)
+      and (result.draft is not none) == reaches(ship.hydrostatics, result.displacement)
+      and (result.km is not none) == reaches(ship.hydrostatics, result.displacement)
+      and (result.waterline is not none)
+        == (has_every_lcg(condition.items) and reaches(ship.hydrostatics, result.displacement))
+  }
+
+  // Every cause of a missing figure is given, and only true ones.
+  claim if succeeds {
+    every gap: Gap {
+      result.gaps.has(gap)
+        == is_gap(gap, condition.items, reaches(ship.hydrostatics, result.displacement))
+    }
+  }
+
+  // The draft, KM and waterline are the table's for this displacement and this LCG.
+  claim if succeeds and hydrostatics.row_at(ship.hydrostatics, result.displacement) is some(row) {
+    result.draft == row.draft
+      and result.km == row.km
+      and if result.lcg is some(lcg) { result.waterline == row.waterline(ship.lbp, lcg) }
   }
 
   items = all_weights(ship, condition)
@@ -110,6 +179,21 @@ pub fn work_out(ship: Ship, condition: Condition) -> Figures fails TooLarge {
 }
 
 fn all_weights(ship: Ship, condition: Condition) -> List<Item> {
+  // The lightship, every item and every tank's contents are counted, once each.
+  claim result.size == 1 + condition.items.size + condition.fillings.size
+  claim result[0].kind is :other
+    and result[0].weight == ship.lightship.weight
+    and result[0].vcg == ship.lightship.vcg
+    and result[0].lcg == ship.lightship.lcg
+  claim every at, item in condition.items { result[1 + at] == item }
+  claim every at, filling in condition.fillings {
+    held = result[1 + condition.items.size + at]
+    held.kind == filling.tank.kind
+      and held.weight == filling.weight()
+      and held.vcg == filling.centre().0
+      and held.lcg == filling.centre().1
+  }
+
   Lightship { weight, vcg, lcg } = ship.lightship
   lightship: List<Item> = [Item { name: "Lightship", kind: :other, weight, vcg, lcg }]
   lightship + condition.items + condition.fillings.map(contents)
@@ -121,6 +205,8 @@ fn contents(filling: Filling) -> Item {
 }
 
 fn weight_of(items: [Item], kind: Kind) -> Tonnes {
+  claim result.units == kilograms_of(items, kind)
+
   items.filter(item => item.kind == kind).sum(item => item.weight)
 }
 
@@ -134,6 +220,8 @@ fn total_free_surface_moment(fillings: [Filling]) -> FreeSurfaceMoment? {
 }
 
 fn find_gaps(items: [Item], is_in_table: Bool) -> List<Gap> {
+  claim every gap: Gap { result.has(gap) == is_gap(gap, items, is_in_table) }
+
   var gaps = List<Gap>()
   for item in items {
     if item.lacks_vcg() { gaps.push(:no_vcg(item.name)) }

@@ -50,6 +50,13 @@ test "beyond the hydrostatic table there's no draft, trim or GM" {
   expect figures.gaps == [:outside_hydrostatics]
 }
 
+test "every gap is given, and the table's last row is inside it" {
+  expect loaded(cargo(6000)).draft == 4
+  expect loaded(cargo(6001, vcg: none, lcg: none)).gaps
+    == [:no_vcg("Steel"), :no_lcg("Steel"), :outside_hydrostatics]
+  expect loaded(cargo(0, vcg: none, lcg: none)).gaps == []
+}
+
 test "totals beyond any ship's are refused" {
   expect loaded(cargo(5_000_000)) fails TooLarge.weight
 
