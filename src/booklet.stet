@@ -1,6 +1,8 @@
 // Reads a booklet's JSON, checks that its parts fit together, and works out every condition.
 import json { Json }
 import scan
+import ./fields { Field }
+import ./hydrostatics { reaches }
 import ./moments { Item }
 import ./ranges { Limits }
 import ./stability { Condition, Figures, Ship }
@@ -26,6 +28,17 @@ data FillingEntry { tank: Name, percent: Percent, density: Density? }
 pub fn read(source: [u8]) -> Booklet fails Invalid {
   // The reader is strict, so that a misspelled name is refused and isn't taken as left out.
   file = json.decode_strict<File>(source) catch e { fail Invalid { message: describe(e, source) } }
+  work_out_all(file)
+}
+
+fn work_out_all(file: File) -> Booklet fails Invalid {
+  // Every condition is there once, in the booklet's order, with just the fields that it's given.
+  claim if succeeds {
+    result.conditions.size == file.conditions.size and every at, entry in file.conditions {
+      is_faithful(result.conditions[at], file.ship, entry)
+    }
+  }
+
   refuse_repeats("the booklet has two tanks", file.tanks.map(tank => tank.name))
   refuse_repeats("the booklet has two conditions", file.conditions.map(entry => entry.name))
   refuse_repeats(
@@ -34,13 +47,38 @@ pub fn read(source: [u8]) -> Booklet fails Invalid {
   )
 
   tanks_by_name = Map.of(file.tanks, tank => (tank.name, Frozen.of(tank)))
-  conditions = file.conditions.map(entry => {
-    stability.work_out(file.ship, resolve(entry, tanks_by_name)) catch stability.TooLarge(reason) {
-      fail Invalid { message: "condition \"{entry.name}\": {reason.message}" }
-    }
-  })
+  var conditions = List<Figures>()
+  for entry in file.conditions {
+    conditions.push(work_out_entry(file.ship, entry, tanks_by_name))
+  }
 
   Booklet { ship_name: file.ship.name, limits: file.limits, conditions }
+}
+
+// No field is guessed, and none is withheld.
+spec fn is_faithful(figures: Figures, ship: Ship, entry: ConditionEntry) -> Bool {
+  is_in_table = reaches(ship.hydrostatics, figures.displacement)
+  figures.name == entry.name and every field: Field {
+    (field.read(figures) is not none) == field.is_given(entry.items, is_in_table)
+  }
+}
+
+fn work_out_entry(
+  ship: Ship,
+  entry: ConditionEntry,
+  tanks_by_name: Map<Name, Frozen<Tank>>,
+) -> Figures {
+  claim if succeeds { is_faithful(result, ship, entry) }
+
+  // Each tank that's listed as neither empty nor pressed full is slack.
+  claim if succeeds {
+    result.slack_tanks.size
+      == entry.tanks.count(listed => listed.percent != 0 and listed.percent != 100)
+  }
+
+  stability.work_out(ship, resolve(entry, tanks_by_name)) catch stability.TooLarge(reason) {
+    fail Invalid { message: "condition \"{entry.name}\": {reason.message}" }
+  }
 }
 
 fn describe(problem: json.Error, source: [u8]) -> Text {
@@ -50,6 +88,19 @@ fn describe(problem: json.Error, source: [u8]) -> Text {
 }
 
 fn resolve(entry: ConditionEntry, tanks_by_name: Map<Name, Frozen<Tank>>) -> Condition {
+  // Each filling is the entry's, in the tank that it names, at its own density if it has one.
+  claim if succeeds {
+    result.name == entry.name
+      and result.items == entry.items
+      and result.fillings.size == entry.tanks.size
+      and every at, listed in entry.tanks {
+        filling = result.fillings[at]
+        tanks_by_name.get(listed.tank) == filling.tank
+          and filling.percent == listed.percent
+          and filling.density == (listed.density else filling.tank.density)
+      }
+  }
+
   place = "condition \"{entry.name}\""
   refuse_repeats("{place} has two fillings for the tank", entry.tanks.map(filling => filling.tank))
 

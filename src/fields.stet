@@ -2,7 +2,8 @@
 // can be tested against them.
 import decimal { Unbounded }
 import filters
-import ./stability { Figures }
+import ./moments { Item }
+import ./stability { Figures, has_every_lcg, has_every_vcg }
 import ./units { Metres, TonneMetres, Tonnes }
 
 pub type Field =
@@ -85,6 +86,18 @@ pub fn Field.read(self, figures: Figures) -> Reading? {
       and corrected == kg + figures.free_surface_correction
   }
 
+  // The drafts at the ends and the trim all come from one waterline, with trim by the stern
+  // positive.
+  claim if figures.waterline is some(ends) {
+    match self {
+      :draft_fwd => result == Reading.length(ends.forward)
+      :draft_aft => result == Reading.length(ends.aft)
+      :draft_max => result == Reading.length(max(ends.aft, ends.forward))
+      :trim => result is some(:length(trim)) and trim == ends.aft - ends.forward
+      else => true
+    }
+  }
+
   match self {
     :name => :text(figures.name)
     :displacement => :weight(figures.displacement)
@@ -103,6 +116,19 @@ pub fn Field.read(self, figures: Figures) -> Reading? {
     :free_surface_moment => :moment(figures.free_surface_moment)
     :free_surface_correction => :length(figures.free_surface_correction)
     :slack_tanks => :count(figures.slack_tanks.size)
+  }
+}
+
+// True if the booklet has all that a field is worked out from, for a condition with these items.
+pub spec fn Field.is_given(self, items: [Item], is_in_table: Bool) -> Bool {
+  match self {
+    :draft => is_in_table
+    :draft_fwd | :draft_aft | :draft_max | :trim => is_in_table and has_every_lcg(items)
+    :lcg => has_every_lcg(items)
+    :kg_corrected => has_every_vcg(items)
+    :gm_corrected => is_in_table and has_every_vcg(items)
+    :name | :displacement | :deadweight | :cargo | :ballast | :fuel => true
+    :free_surface_moment | :free_surface_correction | :slack_tanks => true
   }
 }
 
