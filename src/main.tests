@@ -1,5 +1,6 @@
 // These tests run the real main on a simulated machine.
 import server/scenarios { CommandResult, run_command, start_command, write_file }
+import ./plans { Plan }
 
 const coaster: [u8] = embed "../examples/coaster.json"
 const listing: [u8] = embed "../test/listing.out"
@@ -94,138 +95,56 @@ test "a reader that goes away ends the tool with 141" with scenarios {
   })
 }
 
-// The rest compares the command with a model, which is written from the spec and the textbook
-// formulas, in floats. It calls nothing of the program's.
+// The rest compares the command with the model in plans.tests.
 
-type Tenths = Int where 0 <= it <= 100
-type Area = Int where 1 <= it <= 2000
-type Fill = empty | pressed | part(Tenths)
-data TankPlan { low_inertia: Area, middle_inertia: Area, high_inertia: Area }
-data CargoPlan { weight: Area, vcg: Tenths?, lcg: Tenths? }
-data ConditionPlan { cargo: [CargoPlan; 2], fills: [Fill; 2] }
-data Plan { tanks: [TankPlan; 2], conditions: [ConditionPlan; 3] }
+const every_column = "name,deadweight,cargo,ballast,fuel,draft_max,lcg,kg,free_surface_moment,"
+  + "free_surface_correction,slack_tanks"
 
-fn Fill.percent(self) -> Int {
-  match self {
-    :empty => 0
-    :pressed => 100
-    :part(percent) => percent
-  }
+fn cells(line: Str) -> List<Text> {
+  line.split_text("  ").filter(cell => not cell.is_blank()).map(cell => Text(cell.trim()))
 }
 
-fn object(members: [Text]) -> Text { "\{{members.join(", ").replace("'", "\"")}}" }
+// Saves the booklet, and returns each condition's printed cells by heading, in the booklet's order.
+fn listed_cells(plan: Plan) -> List<Map<Text, Text>> {
+  write_file("booklet.json", plan.json())
+  result = run_command("booklet.json --sort {every_column}")
+  expect result.exit_code == 0 and result.stderr == ""
+  table_rows = result.stdout.lines()[3..].filter(line => not line.starts_with("  ")).map(cells)
+  headings = table_rows[0]
+  expect table_rows.size == 1 + plan.conditions.size and headings.size == 18
 
-fn Plan.json(self) -> Text {
-  var tanks = List<Text>(), conditions = List<Text>()
-  for at, tank in @tanks {
-    rows = [(0, tank.low_inertia), (50, tank.middle_inertia), (100, tank.high_inertia)]
-    levels = rows.map(((percent, inertia)) => {
-      object([
-        "'percent': {percent}, 'vcg': {percent / 50}, 'lcg': {20 + 50 * at}, 'inertia': {inertia}",
-      ])
-    })
-
-    tanks.push(object([
-      "'name': 'T{at}', 'kind': 'ballast', 'capacity': 800, 'density': 1.025",
-      "'levels': [{levels.join(", ")}]",
-    ]))
-  }
-
-  for at, condition in @conditions {
-    items = condition.cargo.map(cargo => {
-      var members: List<Text> = ["'name': 'Cargo', 'kind': 'cargo', 'weight': {cargo.weight}"]
-      if cargo.vcg is some(vcg) { members.push("'vcg': {F64(vcg) / 10}") }
-      if cargo.lcg is some(lcg) { members.push("'lcg': {lcg}") }
-      object(members)
-    })
-
-    fills = [0, 1].map(tank => object([
-      "'tank': 'T{tank}', 'percent': {condition.fills[tank].percent()}",
-    ]))
-    conditions.push(object([
-      "'name': 'C{at}', 'items': [{items.join(", ")}], 'tanks': [{fills.join(", ")}]",
-    ]))
-  }
-
-  lightship = object(["'weight': 2000, 'vcg': 6, 'lcg': 47"])
-  light = object(["'displacement': 2000, 'draft': 2, 'km': 8, 'lcb': 50, 'lcf': 48, 'mct': 80"])
-  deep = object(["'displacement': 6000, 'draft': 5, 'km': 6, 'lcb': 48, 'lcf': 44, 'mct': 110"])
-  ship =
-    object(["'name': 'M', 'lbp': 100, 'lightship': {lightship}, 'hydrostatics': [{light}, {deep}]"])
-  object(["'ship': {ship}, 'tanks': [{tanks.join(", ")}], 'conditions': [{conditions.join(", ")}]"])
-}
-
-// Returns the report's columns of numbers, in its order.
-fn Plan.model(self, condition: ConditionPlan) -> List<F64?> {
-  var weight = 2000.0, vertical = 2000.0 * 6, longitudinal = 2000.0 * 47, free_surface = 0.0
-  for cargo in condition.cargo {
-    weight += F64(cargo.weight)
-    vertical += F64(cargo.weight) * F64(cargo.vcg else 0) / 10
-    longitudinal += F64(cargo.weight) * F64(cargo.lcg else 0)
-  }
-
-  for at, tank in @tanks {
-    percent = F64(condition.fills[at].percent())
-    water = 820 * percent / 100
-    weight += water
-    vertical += water * percent / 50
-    longitudinal += water * F64(20 + 50 * at)
-    if percent != 0 and percent != 100 {
-      free_surface += 1.025
-        * F64(max(tank.low_inertia, max(tank.middle_inertia, tank.high_inertia)))
-    }
-  }
-
-  if weight > 6000 { return [weight, none, none, none, none, none, none] }
-  t = (weight - 2000) / 4000
-  draft = 2 + 3 * t
-  trim = (weight * (50 - 2 * t) - longitudinal) / (100 * (80 + 30 * t))
-  aft = draft + trim * (48 - 4 * t) / 100
-  gm = 8 - 2 * t - vertical / weight
-
-  trimmed: List<F64?> = if condition.cargo.all(cargo => cargo.lcg is not none) {
-    [aft - trim, aft, trim]
-  } else {
-    [none, none, none]
-  }
-
-  gms: List<F64?> = if condition.cargo.all(cargo => cargo.vcg is not none) {
-    [gm, gm - free_surface / weight]
-  } else {
-    [none, none]
-  }
-
-  afloat: List<F64?> = [weight, draft]
-  afloat + trimmed + gms
-}
-
-// Returns the numbers in each row of the listing.
-fn listed_figures() -> List<List<F64?>> {
-  result = run_command("booklet.json")
-  rows = result.stdout.lines().filter(line => line.starts_with("C"))
-  expect rows.size == 3
-  rows.map(row => row.words().list()[1..].map(word => word.to_float()))
+  List.filled_by(plan.conditions.size, at => {
+    row = table_rows.first_where(row => row[0] == plan.name(at)) else panic("a row is missing")
+    Map.of_pairs(List.filled_by(headings.size, column => (headings[column], row[column])))
+  })
 }
 
 test "the figures are the textbook's, to a few millimetres" (plan: Plan) with scenarios {
   with_booklet(() => {
-    write_file("booklet.json", plan.json())
-    for at, row in listed_figures() {
-      for column, exact in plan.model(plan.conditions[at]) {
-        expect (row[column] is none) == (exact is none)
-        if row[column] is some(shown) and exact is some(wanted) {
-          expect (shown - wanted).abs() < 0.003
-          if column >= 5 { expect shown <= wanted + 1e-9 }  // GM is never rounded up.
+    for at, row in listed_cells(plan) {
+      exact = plan.figures(at)
+      for heading, cell in row {
+        if heading == "name" { continue }
+        expect (cell == "?") == not exact.has(heading)
+        wanted = exact.get(heading) else continue
+        excess = (cell.to_float() else panic("{cell} isn't a number")) - wanted
+        match heading {
+          "draft" | "draft_fwd" | "draft_aft" | "draft_max" | "trim" | "lcg" =>
+            expect excess.abs() < 0.003
+          "gm_solid" | "gm_corrected" => expect -0.003 < excess <= 1e-9  // GM is never rounded up.
+          "kg_corrected" => expect -1e-9 <= excess < 0.002
+          "free_surface_correction" => expect -1e-9 <= excess < 0.001
+          else => expect excess.abs() < 1e-6
         }
       }
     }
   })
 }
 
-table Asked | column: Size {
-  draft     | 1
-  trim      | 4
-  gm        | 6
+table Asked | column: Size | heading: Str {
+  draft     | 0            | "draft"
+  trim      | 1            | "trim"
+  gm        | 2            | "gm_corrected"
 }
 
 type Search =
@@ -264,11 +183,10 @@ fn Search.model(self, row: [F64?]) -> Bool? {
 test "a search finds what the model finds, in order" (plan: Plan, asked: Search, key: Asked)
     with scenarios {
   with_booklet(() => {
-    write_file("booklet.json", plan.json())
-    rows = listed_figures()
-    sorted = [0, 1, 2].sorted_by(at => -(rows[at][key.column] else -1e9))
-    matches = sorted.filter(at => asked.model(rows[at]) == true).map(at => "C{at}")
-    undecided = sorted.filter(at => asked.model(rows[at]) is none).map(at => "C{at}")
+    rows = listed_cells(plan).map(row => Asked.all.map(field => row[field.heading].to_float()))
+    sorted = [0, 1, 2, 3].sorted_by(at => -(rows[at][key.column] else -1e9))
+    matches = sorted.filter(at => asked.model(rows[at]) == true).map(at => plan.name(at))
+    undecided = sorted.filter(at => asked.model(rows[at]) is none).map(at => plan.name(at))
 
     var expected = List<Text>()
     if not matches.is_empty() {
