@@ -72,6 +72,14 @@ test "a match that lacks the sort field is still a match" with scenarios {
   })
 }
 
+test "a search that's always true doesn't say that the undecided pass" with scenarios {
+  with_booklet(() => {
+    lines = run_command("booklet.json 'gm > 9 or true'").stdout.lines().map(line => Text(line))
+    expect lines[0] == "MV Example: 7 matches and 1 undecided, of 8 conditions"
+    expect lines.count(line => line == "  passed: the search is true of any figures") == 7
+  })
+}
+
 test "a mistake in the search ends with 2" with scenarios {
   with_booklet(() => {
     expect run_command("booklet.json 'gm > high'").exit_code == 2

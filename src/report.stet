@@ -37,7 +37,7 @@ pub fn findings(booklet: Booklet, asked: Query, results: Results, keys: [SortKey
   conditions = booklet.conditions
   matches = results.matches.map(at => {
     why = reasons.explain(asked, conditions[at])
-    passed = if why.is_empty() { "every condition passes this search" } else { why.join(", ") }
+    passed = if why.is_empty() { "the search is true of any figures" } else { why.join(", ") }
     Entry { figures: conditions[at], notes: ["passed: {passed}"] }
   })
 
