@@ -1,6 +1,7 @@
 // These tests run the real main on a simulated machine.
 import server/scenarios { CommandResult, run_command, start_command, write_file }
 import ./plans { Plan }
+import ./searches { Cells, Search, Word }
 
 const coaster: [u8] = embed "../examples/coaster.json"
 const listing: [u8] = embed "../test/listing.out"
@@ -103,7 +104,7 @@ test "a reader that goes away ends the tool with 141" with scenarios {
   })
 }
 
-// The rest compares the command with the model in plans.tests.
+// The rest compares the command with the models in plans.tests and searches.tests.
 
 const every_column = "name,deadweight,cargo,ballast,fuel,draft_max,lcg,kg,free_surface_moment,"
   + "free_surface_correction,slack_tanks"
@@ -113,7 +114,7 @@ fn cells(line: Str) -> List<Text> {
 }
 
 // Saves the booklet, and returns each condition's printed cells by heading, in the booklet's order.
-fn listed_cells(plan: Plan) -> List<Map<Text, Text>> {
+fn listed_cells(plan: Plan) -> List<Cells> {
   write_file("booklet.json", plan.json())
   result = run_command("booklet.json --sort {every_column}")
   expect result.exit_code == 0 and result.stderr == ""
@@ -149,52 +150,20 @@ test "the figures are the textbook's, to a few millimetres" (plan: Plan) with sc
   })
 }
 
-table Asked | column: Size | heading: Str {
-  draft     | 0            | "draft"
-  trim      | 1            | "trim"
-  gm        | 2            | "gm_corrected"
-}
-
-type Search =
-  | at_least(Asked, i8)
-  | differs(Asked, i8)
-  | between(Asked, i8, u8)
-  | both(Search, Search)
-  | either(Search, Search)
-  | opposite(Search)
-
-fn metres(tenths: Int) -> F64 { F64(tenths) / 10 }
-
-fn Search.typed(self) -> Text {
-  match self {
-    :at_least(field, n) => "{field.name} >= {metres(n)}"
-    :differs(field, n) => "{field.name} != {metres(n)}"
-    :between(field, n, width) => "{field.name} between {metres(n)} and {metres(Int(n) + width)}"
-    :both(a, b) => "({a.typed()} and {b.typed()})"
-    :either(a, b) => "({a.typed()} or {b.typed()})"
-    :opposite(a) => "not {a.typed()}"
-  }
-}
-
-// Returns none if the row lacks any field that the search names.
-fn Search.model(self, row: [F64?]) -> Bool? {
-  match self {
-    :at_least(field, n) => (try row[field.column]) >= metres(n)
-    :differs(field, n) => (try row[field.column]) != metres(n)
-    :between(field, n, width) => metres(n) <= (try row[field.column]) <= metres(Int(n) + width)
-    :both(a, b) => [try a.model(row), try b.model(row)] == [true, true]
-    :either(a, b) => [try a.model(row), try b.model(row)] != [false, false]
-    :opposite(a) => not (try a.model(row))
-  }
-}
-
-test "a search finds what the model finds, in order" (plan: Plan, asked: Search, key: Asked)
+test "a search finds what the model finds, in order" (plan: Plan, asked: Search, key: Word)
     with scenarios {
   with_booklet(() => {
-    rows = listed_cells(plan).map(row => Asked.all.map(field => row[field.heading].to_float()))
-    sorted = [0, 1, 2, 3].sorted_by(at => -(rows[at][key.column] else -1e9))
-    matches = sorted.filter(at => asked.model(rows[at]) == true).map(at => plan.name(at))
-    undecided = sorted.filter(at => asked.model(rows[at]) is none).map(at => plan.name(at))
+    rows = listed_cells(plan)
+    sorted = rows.sorted_by(row => -(key.figure.in_row(row) else -1_000_000_000))
+    var matches = List<Text>(), undecided = List<Text>()
+    for row in sorted {
+      outcome = asked.outcome(row, rows)
+      if not outcome.lacking(row).is_empty() {
+        undecided.push(row["name"])
+      } else if outcome.is_true {
+        matches.push(row["name"])
+      }
+    }
 
     var expected = List<Text>()
     if not matches.is_empty() {
@@ -207,6 +176,7 @@ test "a search finds what the model finds, in order" (plan: Plan, asked: Search,
       expected += undecided
     }
 
-    expect outline("'{asked.typed()}' --sort -{key.name}")[1..] == expected
+    typed = asked.outcome(rows[0], rows).typed
+    expect outline("'{typed}' --sort -{key.typed()}")[1..] == expected
   })
 }

@@ -65,6 +65,14 @@ pub data Plan {
   conditions: [ConditionPlan; 4],
 }
 
+// Every booklet has these. The ends are in thousandths.
+pub table Limits | field: Str     | label: Str | min: Int | max: Int {
+  aft_trim       | "trim"         | "aft"      | 0        | 1500
+  head_trim      | "trim"         | "forward"  | -3000    | -1
+  aft_draft      | "draft_aft"    | "aft"      | 2500     | 4250
+  comfortable    | "gm_corrected" | "comfort"  | 500      | 2000
+}
+
 pub fn Plan.name(self, at: Size) -> Text { "{@conditions[at].stage.text} {9 - at}" }
 
 fn Plan.lightship(self) -> Int {
@@ -165,7 +173,14 @@ pub fn Plan.json(self) -> Text {
   ])
   tanks = List.filled_by(3, at => @tanks[at].json("T{at}"))
   conditions = List.filled_by(4, at => @conditions[at].json(@name(at)))
-  object(["'ship': {ship}, 'tanks': [{tanks.join(", ")}], 'conditions': [{conditions.join(", ")}]"])
+  limits = Limits.all.map(range => object([
+    "'field': '{range.field}', 'name': '{range.label}'",
+    "'min': {F64(range.min) / 1000}, 'max': {F64(range.max) / 1000}",
+  ]))
+  object([
+    "'ship': {ship}, 'limits': [{limits.join(", ")}]",
+    "'tanks': [{tanks.join(", ")}], 'conditions': [{conditions.join(", ")}]",
+  ])
 }
 
 data Load { kind: Kind, weight: F64, vcg: F64?, lcg: F64? }
