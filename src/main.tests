@@ -1,7 +1,8 @@
 // These tests run the real main on a simulated machine.
 import server/scenarios { CommandResult, run_command, start_command, write_file }
 import ./plans { Plan }
-import ./searches { Cells, Search, Word }
+import ./reports { Order }
+import ./searches { Cells, Search }
 
 const coaster: [u8] = embed "../examples/coaster.json"
 const listing: [u8] = embed "../test/listing.out"
@@ -104,7 +105,7 @@ test "a reader that goes away ends the tool with 141" with scenarios {
   })
 }
 
-// The rest compares the command with the models in plans.tests and searches.tests.
+// The rest compares the command with the models in plans.tests, searches.tests and reports.tests.
 
 const every_column = "name,deadweight,cargo,ballast,fuel,draft_max,lcg,kg,free_surface_moment,"
   + "free_surface_correction,slack_tanks"
@@ -150,33 +151,30 @@ test "the figures are the textbook's, to a few millimetres" (plan: Plan) with sc
   })
 }
 
-test "a search finds what the model finds, in order" (plan: Plan, asked: Search, key: Word)
-    with scenarios {
+fn report_lines(arguments: Str) -> List<Text> {
+  result = run_command("booklet.json {arguments}")
+  expect result.exit_code == 0 and result.stderr == ""
+  result.stdout.lines().map(line => {
+    if line.starts_with("  ") { Text(line) } else { cells(line).join(" | ") }
+  })
+}
+
+test "every line of a listing is the model's" (plan: Plan, asked_order: Order) with scenarios {
   with_booklet(() => {
     rows = listed_cells(plan)
-    sorted = rows.sorted_by(row => -(key.figure.in_row(row) else -1_000_000_000))
-    var matches = List<Text>(), undecided = List<Text>()
-    for row in sorted {
-      outcome = asked.outcome(row, rows)
-      if not outcome.lacking(row).is_empty() {
-        undecided.push(row["name"])
-      } else if outcome.is_true {
-        matches.push(row["name"])
-      }
-    }
+    expect report_lines(asked_order.option()) == reports.listing(plan, rows, asked_order)
+  })
+}
 
-    var expected = List<Text>()
-    if not matches.is_empty() {
-      expected.push("MATCHES")
-      expected += matches
-    }
-
-    if not undecided.is_empty() {
-      expected.push("UNDECIDED")
-      expected += undecided
-    }
-
+test "every line of a search's report is the model's" (
+  plan: Plan,
+  asked: Search,
+  asked_order: Order,
+) with scenarios {
+  with_booklet(() => {
+    rows = listed_cells(plan)
     typed = asked.outcome(rows[0], rows).typed
-    expect outline("'{typed}' --sort -{key.typed()}")[1..] == expected
+    expect report_lines("'{typed}' {asked_order.option()}")
+      == reports.findings(plan, rows, asked, asked_order)
   })
 }

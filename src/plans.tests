@@ -295,3 +295,19 @@ pub fn Plan.figures(self, at: Size) -> Map<Text, F64> {
 
   figures
 }
+
+// Returns why the condition lacks figures, in the report's words.
+pub fn Plan.gaps(self, at: Size) -> List<Text> {
+  var gaps = List<Text>()
+  for position, maybe in @conditions[at].items {
+    item = maybe else continue
+    if item.weight > 0 and not item.has_vcg() { gaps.push("\"I{position}\" has no vcg") }
+    if item.weight > 0 and not item.has_lcg() { gaps.push("\"I{position}\" has no lcg") }
+  }
+
+  if not @figures(at).has("draft") {
+    gaps.push("the displacement is outside the hydrostatic table")
+  }
+
+  gaps
+}
