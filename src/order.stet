@@ -21,7 +21,7 @@ pub fn sort(edit conditions: List<Figures>, keys: [SortKey]) {
   claim is_permutation(conditions, old conditions)
 
   // None is listed after one that it belongs before, and those that tie stay as they were. The
-  // `if` is only there because a comparison could run out of memory.
+  // `if` only leaves out a comparison that would overflow or run out of memory.
   claim if can_compare(old conditions, keys) {
     conditions.sorted((first, second) => belongs_before(first, second, keys))
       and keeps_ties(

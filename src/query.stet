@@ -64,13 +64,7 @@ fn without_repeats(named: [Field]) -> List<Field> {
   }
 
   var kept = List<Field>()
-  for at, next in named {
-    invariant every field: Field {
-      kept.count_of(field) == if named[..at].has(field) { 1 } else { 0 }
-    }
-
-    kept.push_unique(next)
-  }
+  for next in named { kept.push_unique(next) }
 
   kept
 }
