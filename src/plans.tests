@@ -1,8 +1,6 @@
 // Generated booklets, and a model of their figures. It's written from the spec and the textbook
 // formulas, in floats, and calls nothing of the program's.
 
-import arrays
-
 type Tenths = Int where 0 <= it <= 100
 type Amount = Int where 0 <= it <= 2000
 type Hundredths = Int where 1 <= it <= 9999
@@ -80,9 +78,9 @@ fn Plan.lightship(self) -> Int {
 }
 
 // Returns each row's displacement, draft, km, lcb, lcf and mct.
-fn Plan.hydrostatics(self) -> List<[F64; 6]> {
+fn Plan.hydrostatics(self) -> List<List<F64>> {
   plans = [some(@first_row), @inner_rows[0], @inner_rows[1], @inner_rows[2], some(@last_row)]
-  var rows = List<[F64; 6]>()
+  var rows = List<List<F64>>()
   for at, weight in [2000, 2900, 3700, 5000, 6000] {
     row = plans[at] else continue
     above = weight - 2000
@@ -94,7 +92,7 @@ fn Plan.hydrostatics(self) -> List<[F64; 6]> {
       48_000 - above + 50 * row.lcf,
       80_000 + above * 15 / 2 + 100 * row.mct,
     ]
-    rows.push(arrays.map(thousandths, n => F64(n) / 1000))
+    rows.push(thousandths.map(n => F64(n) / 1000))
   }
 
   rows
