@@ -67,6 +67,12 @@ test "matches are sorted as asked, and the sort field is shown" with scenarios {
   })
 }
 
+test "a second --sort is refused, so that the first isn't dropped unseen" with scenarios {
+  with_booklet(() => {
+    expect run_command("booklet.json --sort -cargo {each("--sort", "-s")} -gm").exit_code == 2
+  })
+}
+
 test "a match that lacks the sort field is still a match" with scenarios {
   with_booklet(() => {
     expect outline("'trim > 1' --sort -gm")[1..]
