@@ -44,3 +44,4 @@
   while `contains`, `starts_with` and `like` ignore the case of ASCII letters.
 - Ties in a sort keep the booklet's order, and names are sorted without regard to case. The
   undecided conditions are sorted too.
+- A second `--sort` is refused. Several fields go in one, as in `--sort -cargo,gm`.

@@ -37,7 +37,7 @@ fn complain(exit_code: u8, message: Str) -> u8 {
 }
 
 fn main() -> u8 {
-  options = cli.read<Options>("screener") catch e { return cli.report(e) }
+  options = cli.read<Options>("screener", reject_repeats: true) catch e { return cli.report(e) }
   source = io.read(options.file.path()) catch e { return complain(1, e.unquoted()) }
   contents = booklet.read(source) catch e {
     return complain(1, "{options.file.text()}: {e.message}")

@@ -69,7 +69,8 @@ test "matches are sorted as asked, and the sort field is shown" with scenarios {
 
 test "a second --sort is refused, so that the first isn't dropped unseen" with scenarios {
   with_booklet(() => {
-    expect run_command("booklet.json --sort -cargo {each("--sort", "-s")} -gm").exit_code == 2
+    expect run_command("booklet.json --sort -cargo {each("--sort", "-s")} -gm")
+      == refused(2, "--sort was given twice (see --help)")
   })
 }
 
