@@ -88,3 +88,15 @@ test "limits have to be a range of a number, with one meaning" {
   )
   expect refusal(`"conditions"`, "\"limits\": [{limits}], \"conditions\"") == expected
 }
+
+// Returns the sample with limits that are all named "usual", one for each of these fields.
+fn with_limits_for(words: [Str]) -> Text {
+  limits = words.map(
+    word => `{"field": "FIELD", "name": "usual", "min": 0, "max": 1}`.replace("FIELD", word)
+  )
+  sample.replace(`"conditions"`, "\"limits\": [{limits.join(", ")}], \"conditions\"")
+}
+
+test "limits for gm are for the corrected GM" {
+  expect read(with_limits_for(["gm"])).limits.map(limits => limits.field) == [:gm_corrected]
+}
