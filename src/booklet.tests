@@ -100,3 +100,19 @@ fn with_limits_for(words: [Str]) -> Text {
 test "limits for gm are for the corrected GM" {
   expect read(with_limits_for(["gm"])).limits.map(limits => limits.field) == [:gm_corrected]
 }
+
+test "limits name a field by just the words that a search does" {
+  names = Field.all.map(field => field.name)
+  typed = each(names + ["gm", "kg", "gm_solid", "kg_solid", "km", "trym", ""])
+  word = each(typed.lower_ascii(), typed.upper_ascii())
+  if fields.find(word) is some(field) and not field.is_text() {
+    expect read(with_limits_for([word])).limits.map(limits => limits.field) == [field]
+
+    // A second spelling can't give the same limits a second meaning.
+    expect read(with_limits_for([word, field.name])) fails Invalid {
+      message: "the booklet has two limits named \"{field.name} usual\"",
+    }
+  } else {
+    expect read(with_limits_for([word])) fails Invalid { .. }
+  }
+}
