@@ -84,6 +84,10 @@ test "limits have to be a range of a number, with one meaning" {
     (aft, "accepted"),
     ("{aft}, {aft.replace("aft", "Aft")}", `the booklet has two limits named "trim aft"`),
     (aft.replace("0", "2"), `line 13: "limits[0]": has a min that's above its max`),
+    (
+      aft.replace("trim", "gm_solid"),
+      `line 13: "limits[0].field": must be a field that a search can name, such as trim or gm`,
+    ),
     (aft.replace("trim", "name"), `line 13: "limits[0]": must be for a field that's a number`),
   )
   expect refusal(`"conditions"`, "\"limits\": [{limits}], \"conditions\"") == expected

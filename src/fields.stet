@@ -25,6 +25,14 @@ pub type Field =
   | free_surface_correction
   | slack_tanks
 
+// A booklet names a field by the same words as a search.
+pub Field is Shown, FromText {
+  misfit = "must be a field that a search can name, such as trim or gm"
+
+  fn text(self) -> Text { @name }
+  fn read(text: Str) -> Field? { find(text) }
+}
+
 // Something is wrong with what the user typed.
 pub data Mistake { message: Text }
 
