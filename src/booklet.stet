@@ -39,6 +39,17 @@ fn work_out_all(file: File) -> Booklet fails Invalid {
     }
   }
 
+  // Its figures are just those that `work_out` gives for its entry, so all of that function's
+  // claims hold of them.
+  claim if succeeds {
+    every at, entry in file.conditions {
+      identical(
+        result.conditions[at],
+        stability.work_out(file.ship, resolve(entry, by_name(file.tanks))),
+      )
+    }
+  }
+
   refuse_repeats("the booklet has two tanks", file.tanks.map(tank => tank.name))
   refuse_repeats("the booklet has two conditions", file.conditions.map(entry => entry.name))
   refuse_repeats(
@@ -46,13 +57,22 @@ fn work_out_all(file: File) -> Booklet fails Invalid {
     file.limits.map(limits => "{limits.field.name} {limits.name.lower_ascii()}"),
   )
 
-  tanks_by_name = Map.of(file.tanks, tank => (tank.name, Frozen.of(tank)))
+  tanks_by_name = by_name(file.tanks)
   var conditions = List<Figures>()
   for entry in file.conditions {
     conditions.push(work_out_entry(file.ship, entry, tanks_by_name))
   }
 
   Booklet { ship_name: file.ship.name, limits: file.limits, conditions }
+}
+
+fn by_name(listed: [Tank]) -> Map<Name, Frozen<Tank>> {
+  // A name leads only to a tank of that name, just as the booklet gives it.
+  claim every name: Name {
+    if result.get(name) is some(found) { found.name == name and listed.has(found.value) }
+  }
+
+  Map.of(listed, tank => (tank.name, Frozen.of(tank)))
 }
 
 // No field is guessed, and none is withheld.
