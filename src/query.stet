@@ -140,6 +140,20 @@ pub fn value_of(name: filters.Name, figures: Figures) -> Value? {
 
 // Tests a Query's filter, or a part of it, on a condition that has every field that it asks about.
 pub fn holds(filter: Filter, figures: Figures) -> Bool {
+  // A test such as `gm >= 0.35` is answered from the value that `value_of` gives. The same claim
+  // didn't prove for a whole number, or for every shape of filter, so those are left to tests.
+  claim if filter is :compare(:field(name), comparison, :value(:decimal(limit)))
+      and value_of(name, figures) is some(:decimal(tested)) {
+    match comparison {
+      :equal => result == (tested.compare(limit) == 0)
+      :less => result == (tested.compare(limit) < 0)
+      :at_most => result == (tested.compare(limit) <= 0)
+      :greater => result == (tested.compare(limit) > 0)
+      :at_least => result == (tested.compare(limit) >= 0)
+      :contains | :starts_with | :like => true
+    }
+  }
+
   filter.evaluate(name => value_of(name, figures), (_, _) => none)
     else panic("a checked filter can be answered when its fields are known")
 }
