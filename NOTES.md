@@ -40,6 +40,8 @@
 - An item that weighs nothing needs no centres.
 - A search is refused if it names an unknown field, compares text with a number, tests for `null`,
   has an empty list, or has a `between` whose larger number comes first.
+- `not` binds tighter than `and`, and `and` tighter than `or`. So `a or b and c` is
+  `a or (b and c)`.
 - Field names, keywords and the names of limits may be typed in either case. `name = "…"` is exact,
   while `contains`, `starts_with` and `like` ignore the case of ASCII letters.
 - Ties in a sort keep the booklet's order, and names are sorted without regard to case. The

@@ -36,6 +36,18 @@ test "between includes both ends" {
     == :failed
 }
 
+test "with no parentheses, not comes before and, which comes before or" {
+  (text, expected) = each(
+    ("gm > 0 or gm > 1 and trim > 1", Verdict.passed),
+    ("gm > 1 and trim > 1 or gm > 0", Verdict.passed),
+    ("not gm > 0 or trim > 0", Verdict.passed),
+    ("not gm > 1 and trim > 1", Verdict.failed),
+    ("gm > 1 and trim not between 0 and 0.1", Verdict.failed),
+    ("not trim between 0 and 0.1", Verdict.passed),
+  )
+  expect parse(text).verdict(slack()) == expected
+}
+
 test "a condition that lacks a field is undecided, whatever the rest says" {
   text =
     each("gm > 0", "gm != 1", "not gm > 0", "cargo > 0 or gm > 0", "false and 0 < gm", "gm in (1)")
