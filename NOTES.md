@@ -1,6 +1,18 @@
 # Notes
 
 ## Open questions about the spec
+- **Is a tank that a condition doesn't list empty?** Here it is, so a forgotten line can overstate
+  GM with no warning. Without its DB 2 line, the example's ballast exchange has a GM of 0.287 m and
+  not -0.001 m. The alternative is to require every tank in every condition.
+- **May ballast or fuel be given as an item?** Here it may, and an item has no free surface. With
+  DB 2's water as an item, that same condition passes `gm >= 0.35`. The alternative is to allow
+  those kinds only in tanks, which would also refuse solid ballast.
+- **Should figures that no ship could have be refused?** Here each number is only held to a wide
+  range. So a slipped digit or sign is accepted: a draft that falls as the displacement rises, an
+  `lcb` beyond the `lbp`, or a `vcg` below the keel. So is a booklet that's measured from midships,
+  if its `lcb` and `lcf` are all positive, and the example's drafts at the ends are then out by
+  0.9 m. A negative `draft_fwd` is printed and searched like any other. The alternative is to refuse
+  such booklets, or to call such conditions undecided.
 - **What are "aft limits"?** The spec's example uses the words and doesn't define them. Here the
   booklet names ranges of a field, and `trim between aft limits` means the range of `trim` that it
   calls `aft`, ends included. If the booklet has no such range, the search is refused.
@@ -13,6 +25,12 @@
   empty.
 - **May a search name the solid GM?** Here it may not, since the search is "always tested against
   the corrected values". The solid GM is only shown.
+- **Should a tank's table that stops at 98%, or has no inertia, refuse the booklet?** Here it does,
+  since it could hide the largest free surface. The alternative is to leave undecided just the
+  conditions that use that tank.
+- **How should names be compared?** Here `name contains "ålesund"` doesn't find "Ålesund", and
+  `--sort name` puts "LC10" before "LC5". The alternative is to ignore the case of every letter, and
+  to sort numbers by their value.
 
 ## Rules that must always hold
 1. Every slack tank costs me its largest free-surface moment, however little or much is in it.
@@ -40,6 +58,8 @@
 - An item that weighs nothing needs no centres.
 - A search is refused if it names an unknown field, compares text with a number, tests for `null`,
   has an empty list, or has a `between` whose larger number comes first.
+- A number in a comparison is written as `0.35`, and `.35` or `+0.35` is refused. `between` takes
+  all three.
 - `not` binds tighter than `and`, and `and` tighter than `or`. So `a or b and c` is
   `a or (b and c)`.
 - Field names, keywords and the names of limits may be typed in either case. `name = "…"` is exact,
