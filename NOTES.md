@@ -1,9 +1,6 @@
 # Notes
 
 ## Open questions about the spec
-- **Is a tank that a condition doesn't list empty?** Here it is, so a forgotten line can overstate
-  GM with no warning. Without its DB 2 line, the example's ballast exchange has a GM of 0.287 m and
-  not -0.001 m. The alternative is to require every tank in every condition.
 - **May ballast or fuel be given as an item?** Here it may, and an item has no free surface. With
   DB 2's water as an item, that same condition passes `gm >= 0.35`. The alternative is to allow
   those kinds only in tanks, which would also refuse solid ballast.
@@ -11,26 +8,7 @@
   range. So a slipped digit or sign is accepted: a draft that falls as the displacement rises, an
   `lcb` beyond the `lbp`, or a `vcg` below the keel. So is a booklet that's measured from midships,
   if its `lcb` and `lcf` are all positive, and the example's drafts at the ends are then out by
-  0.9 m. A negative `draft_fwd` is printed and searched like any other. The alternative is to refuse
-  such booklets, or to call such conditions undecided.
-- **What are "aft limits"?** The spec's example uses the words and doesn't define them. Here the
-  booklet names ranges of a field, and `trim between aft limits` means the range of `trim` that it
-  calls `aft`, ends included. If the booklet has no such range, the search is refused.
-- **Is a condition undecided even if the missing field couldn't change the answer?** Here it is, as
-  the spec's words say. With `gm > 1 or trim > 0`, a condition that has no trim is undecided
-  whatever its GM is. The same goes for `and`.
-- **Is a sort field "a field the user asked about"?** Here it isn't, so sorting never changes which
-  conditions match. A match that lacks a sort field comes after those that have it.
-- **Is a tank at 98% pressed full?** Here it's slack. Only 100% is pressed full, and only 0% is
-  empty.
-- **May a search name the solid GM?** Here it may not, since the search is "always tested against
-  the corrected values". The solid GM is only shown.
-- **Should a tank's table that stops at 98%, or has no inertia, refuse the booklet?** Here it does,
-  since it could hide the largest free surface. The alternative is to leave undecided just the
-  conditions that use that tank.
-- **How should names be compared?** Here `name contains "ålesund"` doesn't find "Ålesund", and
-  `--sort name` puts "LC10" before "LC5". The alternative is to ignore the case of every letter, and
-  to sort numbers by their value.
+  0.9 m. The alternative is to refuse such booklets, or to call such conditions undecided.
 
 ## Rules that must always hold
 1. Every slack tank costs me its largest free-surface moment, however little or much is in it.
@@ -44,6 +22,19 @@
 7. The displacement, drafts, trim and GM are what I'd get by hand from the booklet.
 
 ## Other rules
+- A tank that a condition doesn't list is empty.
+- Only 100% is pressed full, and only 0% is empty. So a tank at 98% is slack.
+- A tank's table that stops short of 100%, or has no inertia, refuses the booklet, since it could
+  hide the largest free surface.
+- A negative draft at either end is printed and searched as it's worked out, as booklets do for a
+  light ship.
+- "Aft limits" are a range that the booklet names. `trim between aft limits` means the range of
+  `trim` that it calls `aft`, ends included. If it has no such range, the search is refused.
+- A condition that lacks a searched field is undecided, whatever the rest of the search says. With
+  `gm > 1 or trim > 0`, one that has no trim is undecided whatever its GM is.
+- A sort field doesn't count as searched, so sorting never changes which conditions match. A match
+  that lacks a sort field comes after those that have it.
+- The solid GM is shown, but can't be searched.
 - Tables are interpolated on straight lines, and never extrapolated. KM is the even-keel one, and
   there's no correction for list or for the density of the water outside.
 - Figures are worked to a millimetre and a kilogram, and a search tests just the printed figure.
@@ -53,8 +44,8 @@
   that 99.999% can't become pressed full.
 - Numbers far beyond any ship's are refused, such as a displacement over 5,000,000 t, a length over
   1,000 m or a density over 5 t/m³. So is a negative weight.
-- One mistake refuses the whole booklet. That includes an unknown key, an unknown tank, a repeated
-  name of a tank, a condition or limits, and a tank whose inertia is 0 at every level.
+- One mistake refuses the whole booklet. That includes an unknown key, an unknown tank, and a
+  repeated name of a tank, a condition or limits.
 - An item that weighs nothing needs no centres.
 - A search is refused if it names an unknown field, compares text with a number, tests for `null`,
   has an empty list, or has a `between` whose larger number comes first.
@@ -63,7 +54,8 @@
 - `not` binds tighter than `and`, and `and` tighter than `or`. So `a or b and c` is
   `a or (b and c)`.
 - Field names, keywords and the names of limits may be typed in either case. `name = "…"` is exact,
-  while `contains`, `starts_with` and `like` ignore the case of ASCII letters.
-- Ties in a sort keep the booklet's order, and names are sorted without regard to case. The
-  undecided conditions are sorted too.
+  while `contains`, `starts_with` and `like` ignore the case of ASCII letters. So
+  `name contains "ålesund"` doesn't find "Ålesund".
+- Ties in a sort keep the booklet's order, and names are sorted without regard to case. Digits are
+  sorted as text, so "LC10" comes before "LC5". The undecided conditions are sorted too.
 - A second `--sort` is refused. Several fields go in one, as in `--sort -cargo,gm`.
