@@ -112,6 +112,60 @@ test "a reader that goes away ends the tool with 141" with scenarios {
   })
 }
 
+// These give the command a booklet with a slip of the kind that's made in typing one in.
+
+const small_ship = """
+  \{"ship": \{"name": "MV Test", "lbp": 80,
+    "lightship": \{"weight": 1000, "vcg": 5, "lcg": 38},
+    "hydrostatics": [
+      \{"displacement": 1000, "draft": 2, "km": 8, "lcb": 41, "lcf": 41, "mct": 50},
+      \{"displacement": 3000, "draft": 4, "km": 6, "lcb": 41, "lcf": 41, "mct": 50}]},
+   "tanks": [\{"name": "DB 1", "kind": "ballast", "capacity": 200, "density": 1, "levels": [
+      \{"percent": 0, "vcg": 0, "lcg": 40, "inertia": 0},
+      \{"percent": 50, "vcg": 0.5, "lcg": 40, "inertia": 800},
+      \{"percent": 100, "vcg": 1, "lcg": 40, "inertia": 0}]}],
+   "conditions": [\{"name": "Departure",
+     "items": [\{"name": "Timber", "kind": "cargo", "weight": 900, "vcg": 8, "lcg": 42}],
+     "tanks": [\{"tank": "DB 1", "percent": 50}]}]}
+  """
+
+// Runs the command on a booklet, after replacing each text with the one that's paired with it.
+fn run_edited(original: [u8], edits: [(Str, Str)], arguments: Str = "") -> CommandResult {
+  var edited = original.utf8_lossy()
+  for (from, to) in edits {
+    expect edited.contains(from)
+    edited = edited.replace(from, to)
+  }
+
+  write_file("b.json", edited)
+  run_command("b.json {arguments}")
+}
+
+test "ballast or fuel that's given as an item is refused" with scenarios {
+  with_booklet(() => {
+    advice = "can't be ballast or fuel, which go in a tank. "
+      + "Solid ballast or drummed fuel is of kind other"
+    water = `{"name": "DB 1 water", "kind": "ballast", "weight": 100, "vcg": 0.5, "lcg": 40}`
+    no_oil = `{"name": "Gas oil", "kind": "fuel", "weight": 0}`
+    expected = refused(1, `b.json: line 11: "conditions[0].items[1]": ` + advice)
+    expect run_edited(
+      small_ship,
+      [("42}", "42}, {water}"), (`{"tank": "DB 1", "percent": 50}`, "")],
+      "'gm >= 0.35'",
+    ) == expected
+    expect run_edited(small_ship, [("42}", "42}, {no_oil}")]) == expected
+
+    // Without its free surface, the ballast exchange would pass with 0.358. Its GM is -0.001.
+    exchange = `"Containers, ballast exchange", "items": [`
+    db_2 = `{"name": "DB 2", "kind": "ballast", "weight": 73.8, "vcg": 0.083, "lcg": 38},`
+    expect run_edited(
+      coaster,
+      [(exchange, exchange + db_2), (`{"tank": "DB 2", "percent": 15},`, "")],
+      "'gm >= 0.35'",
+    ) == refused(1, `b.json: line 104: "conditions[5].items[0]": ` + advice)
+  })
+}
+
 // The rest compares the command with the models in plans.tests, searches.tests and reports.tests.
 
 const every_column = "name,deadweight,cargo,ballast,fuel,draft_max,lcg,kg,free_surface_moment,"
