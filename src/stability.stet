@@ -85,6 +85,10 @@ spec fn kilograms_of(items: [Item], kind: Kind) -> Int {
   items.sum(item => if item.kind == kind { item.weight.units } else { 0 })
 }
 
+spec fn kilograms_in_tanks(fillings: [Filling], kind: Kind) -> Int {
+  fillings.sum(filling => if filling.tank.kind == kind { filling.weight().units } else { 0 })
+}
+
 pub fn work_out(ship: Ship, condition: Condition) -> Figures fails TooLarge {
   // Every tank's moment is counted, once.
   claim if succeeds {
@@ -103,6 +107,12 @@ pub fn work_out(ship: Ship, condition: Condition) -> Figures fails TooLarge {
   claim if succeeds {
     (result.free_surface_correction > 0)
       == condition.fillings.any(filling => filling.percent != 0 and filling.percent != 100)
+  }
+
+  // All of the ballast and fuel is in the tanks, so none of it escapes those rules.
+  claim if succeeds {
+    result.ballast.units == kilograms_in_tanks(condition.fillings, :ballast)
+      and result.fuel.units == kilograms_in_tanks(condition.fillings, :fuel)
   }
 
   // The totals are those of everything on board.
