@@ -1,9 +1,6 @@
 # Notes
 
 ## Open questions about the spec
-- **May ballast or fuel be given as an item?** Here it may, and an item has no free surface. With
-  DB 2's water as an item, that same condition passes `gm >= 0.35`. The alternative is to allow
-  those kinds only in tanks, which would also refuse solid ballast.
 - **Should figures that no ship could have be refused?** Here each number is only held to a wide
   range. So a slipped digit or sign is accepted: a draft that falls as the displacement rises, an
   `lcb` beyond the `lbp`, or a `vcg` below the keel. So is a booklet that's measured from midships,

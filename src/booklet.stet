@@ -3,9 +3,8 @@ import json { Json }
 import scan
 import ./fields { Field }
 import ./hydrostatics { reaches }
-import ./moments { Item }
 import ./ranges { Limits }
-import ./stability { Condition, Figures, Ship }
+import ./stability { Condition, DryItem, Figures, Ship }
 import ./tanks { Density, Filling, Percent, Tank }
 import ./units { Name }
 
@@ -22,7 +21,7 @@ data File {
 File is Json
 
 // `tanks` has no default, so that a condition can't lose all its free surfaces by an oversight.
-data ConditionEntry { name: Name, items: List<Item>, tanks: List<FillingEntry> }
+data ConditionEntry { name: Name, items: List<DryItem>, tanks: List<FillingEntry> }
 data FillingEntry { tank: Name, percent: Percent, density: Density? }
 
 pub fn read(source: [u8]) -> Booklet fails Invalid {

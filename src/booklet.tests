@@ -1,3 +1,5 @@
+import ./units { Kind }
+
 const sample = """
   \{"ship": \{"name": "Barge", "lbp": 100,
     "lightship": \{"weight": 2000, "vcg": 6, "lcg": 50},
@@ -63,6 +65,18 @@ test "the hydrostatic table has to be in order, and fit the ship" {
   first_row = `{"displacement": 2000, "draft": 1, "km": 9, "lcb": 50, "lcf": 50, "mct": 100},`
   expect refusal(first_row, "") == `line 3: "ship.hydrostatics": must have two rows or more`
   expect refusal(`"lbp": 100`, `"lbp": 49`) == `line 1: "ship": has an lcf that's beyond its lbp`
+}
+
+test "an item is cargo or other, whatever it weighs" {
+  kind = each(Kind.all)
+  weight = each("0", "0.001", "2750")
+  stores = "\{\"name\": \"Stores\", \"kind\": \"{kind.name}\", \"weight\": {weight}}"
+  said = refusal(`"items": []`, "\"items\": [{stores}]")
+  match kind {
+    :cargo | :other => expect said == "accepted"
+    :ballast | :fuel =>
+      expect said.starts_with(`line 16: "conditions[1].items[0]": can't be ballast`)
+  }
 }
 
 test "names have to fit together" {

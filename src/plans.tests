@@ -8,6 +8,7 @@ type Hundreds = Int where 1 <= it <= 8
 type Offset = Int where -20 <= it <= 20
 
 type Kind = cargo | ballast | fuel | other
+type ItemKind = Kind where it is :cargo | :other  // Ballast and fuel go in tanks.
 
 table Liquid  | density: Int {  // in kg/m³
   sea_water   | 1025
@@ -38,7 +39,7 @@ data FillPlan { fill: Fill, liquid: Liquid? }
 
 // Most items have both centres, or most conditions would be undecided.
 type Centres = both | also_both | both_again | no_vcg | no_lcg | neither
-data ItemPlan { kind: Kind, weight: Amount, vcg: Tenths, lcg: Tenths, centres: Centres }
+data ItemPlan { kind: ItemKind, weight: Amount, vcg: Tenths, lcg: Tenths, centres: Centres }
 
 pub table Stage   | text: Str {
   arrival         | "arrival"

@@ -13,7 +13,12 @@ pub data Ship {
   hydrostatics: hydrostatics.Table,
 } where hydrostatics.all(row => row.lcf <= lbp), "has an lcf that's beyond its lbp"
 
-pub data Condition { name: Name, items: List<Item>, fillings: List<Filling> }
+// Only a tank has a free surface, so a condition can't give its ballast or fuel as items.
+pub type DryItem = Item
+  where it.kind is :cargo | :other,
+    "can't be ballast or fuel, which go in a tank. Solid ballast or drummed fuel is of kind other"
+
+pub data Condition { name: Name, items: List<DryItem>, fillings: List<Filling> }
 
 // The reasons that a condition can lack a figure.
 pub type Gap = no_vcg(item: Name) | no_lcg(item: Name) | outside_hydrostatics
@@ -203,6 +208,10 @@ fn all_weights(ship: Ship, condition: Condition) -> List<Item> {
       and held.vcg == filling.centre().0
       and held.lcg == filling.centre().1
   }
+
+  // The ballast and the fuel are just those in the tanks.
+  claim kilograms_of(result, :ballast) == kilograms_in_tanks(condition.fillings, :ballast)
+  claim kilograms_of(result, :fuel) == kilograms_in_tanks(condition.fillings, :fuel)
 
   Lightship { weight, vcg, lcg } = ship.lightship
   lightship: List<Item> = [Item { name: "Lightship", kind: :other, weight, vcg, lcg }]
