@@ -166,6 +166,23 @@ test "ballast or fuel that's given as an item is refused" with scenarios {
   })
 }
 
+test "a vcg below the keel is refused" with scenarios {
+  with_booklet(() => {
+    (from, to, place) = each(
+      (`"vcg": 5`, `"vcg": -5`, `line 2: "ship.lightship.vcg"`),
+      (`"vcg": 1,`, `"vcg": -0.001,`, `line 9: "tanks[0].levels[2].vcg"`),
+      (`"vcg": 8`, `"vcg": -8`, `line 11: "conditions[0].items[0].vcg"`),
+      (`900, "vcg": 8`, `0, "vcg": -8`, `line 11: "conditions[0].items[0].vcg"`),
+    )
+    expect run_edited(small_ship, [(from, to)], each("", "'gm >= 0.35'"))
+      == refused(1, "b.json: {place}: must be 0 to 1000")
+
+    // With its deck containers there, the ballast exchange would pass with 3.764.
+    expect run_edited(coaster, [(`"vcg": 11.6`, `"vcg": -11.6`)], "'gm >= 0.35'")
+      == refused(1, `b.json: line 97: "conditions[4].items[2].vcg": must be 0 to 1000`)
+  })
+}
+
 // The rest compares the command with the models in plans.tests, searches.tests and reports.tests.
 
 const every_column = "name,deadweight,cargo,ballast,fuel,draft_max,lcg,kg,free_surface_moment,"
