@@ -1,4 +1,5 @@
-import ./units { Kind }
+import ./plans { Plan }
+import ./units { Kind, Metres, Position }
 
 const sample = """
   \{"ship": \{"name": "Barge", "lbp": 100,
@@ -19,11 +20,13 @@ const sample = """
     \{"name": "Light", "items": [], "tanks": [\{"tank": "Aft", "percent": 50, "density": 1.025}]}]}
   """
 
-// Returns why the sample is refused after this edit.
-fn refusal(from: Str, to: Str) -> Text {
-  _ = read(sample.replace(from, to)) catch e { return e.message }
+fn verdict(source: Str) -> Text {
+  _ = read(source) catch e { return e.message }
   "accepted"
 }
+
+// Returns why the sample is refused after this edit.
+fn refusal(from: Str, to: Str) -> Text { verdict(sample.replace(from, to)) }
 
 test "a booklet's conditions are worked out, in order" {
   [loaded, light] = read(sample).conditions else panic("there are two")
@@ -132,5 +135,31 @@ test "limits name a field by just the words that a search does" {
     }
   } else {
     expect read(with_limits_for([word])) fails Invalid { .. }
+  }
+}
+
+// The rest retypes one figure of a generated booklet, to see just which values are accepted there.
+
+const number_bytes = ascii_set("0123456789.-")
+
+// Returns a booklet for each place that has this key, with `figure` typed in that place alone.
+fn each_retyped(source: Str, key: Str, figure: Metres) -> List<Text> {
+  label = "\"{key}\": "
+  parts = source.split_text(label).map(part => Text(part))
+  List.filled_by(parts.size - 1, at => {
+    after = parts[at + 1..].join(label)
+    "{parts[..at + 1].join(label)}{label}{figure}{after[after.skip(0, number_bytes)..]}"
+  })
+}
+
+test "every vcg in a booklet has to be at or above the keel" (plan: Plan, vcg: Position) {
+  for figure in [vcg, 0, -0.001] {
+    for source in each_retyped(plan.json(), "vcg", figure) {
+      if figure >= 0 {
+        expect verdict(source) == "accepted"
+      } else {
+        expect verdict(source).ends_with(`.vcg": must be 0 to 1000`)
+      }
+    }
   }
 }
