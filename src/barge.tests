@@ -3,7 +3,7 @@ import ./hydrostatics { Row }
 import ./moments { Item }
 import ./stability { Condition, Figures, Lightship, Ship }
 import ./tanks { Filling, Level, Percent, Tank }
-import ./units { Position, Weight }
+import ./units { Height, Position, Weight }
 
 pub const ship = Ship {
   name: "Barge",
@@ -32,7 +32,7 @@ pub fn ballast(percent: Percent) -> Filling {
   Filling { tank: Frozen.of(tank), percent, density: 1 }
 }
 
-pub fn cargo(weight: Weight, vcg: Position? = 8, lcg: Position? = 50) -> Item {
+pub fn cargo(weight: Weight, vcg: Height? = 8, lcg: Position? = 50) -> Item {
   Item { name: "Steel", kind: :cargo, weight, vcg, lcg }
 }
 

@@ -1,9 +1,9 @@
 // Adds up weights and their moments, to find the centre of gravity.
 import ./tables { is_nearest, is_rounded_up }
-import ./units { Displacement, Kind, Metres, Name, Position, Tonnes, Weight }
+import ./units { Displacement, Height, Kind, Metres, Name, Position, Tonnes, Weight }
 
 // A weight on board. The booklet may leave out either of its centres.
-pub data Item { name: Name, kind: Kind, weight: Weight, vcg: Position?, lcg: Position? }
+pub data Item { name: Name, kind: Kind, weight: Weight, vcg: Height?, lcg: Position? }
 
 // An item that weighs nothing has no moment, wherever it is.
 pub fn Item.lacks_vcg(self) -> Bool { @vcg is none and @weight > 0 }
@@ -25,7 +25,7 @@ fn Item.moments(self) -> Moments {
   one_kilogram * F64(@weight.units)
 }
 
-pub data Total { displacement: Displacement, kg: Position?, lcg: Position? }
+pub data Total { displacement: Displacement, kg: Height?, lcg: Position? }
 
 // Returns none if the items' total weight isn't a Displacement. KG is rounded up, which is the safe
 // side for GM.

@@ -1,4 +1,4 @@
-fn item(weight: Weight, vcg: Position?, lcg: Position?) -> Item {
+fn item(weight: Weight, vcg: Height?, lcg: Position?) -> Item {
   Item { name: "Item", kind: :cargo, weight, vcg, lcg }
 }
 
@@ -24,7 +24,7 @@ test "the heaviest ship is summed exactly, and a heavier one isn't summed" {
   expect total([]) is none
 }
 
-test "the order of the items doesn't matter" (loads: List<(u32, Position, Position)>) {
+test "the order of the items doesn't matter" (loads: List<(u32, Height, Position)>) {
   items = loads.map(((kilograms, vcg, lcg)) => item(Tonnes.units(kilograms), vcg, lcg))
   expect total(items) == total(items.reversed())
 }

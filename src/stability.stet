@@ -2,9 +2,9 @@
 import ./hydrostatics { Length, Waterline, reaches }
 import ./moments { Item }
 import ./tanks { Filling }
-import ./units { Displacement, Kind, Metres, Name, Position, TonneMetres, Tonnes }
+import ./units { Displacement, Height, Kind, Metres, Name, Position, TonneMetres, Tonnes }
 
-pub data Lightship { weight: Displacement, vcg: Position, lcg: Position }
+pub data Lightship { weight: Displacement, vcg: Height, lcg: Position }
 
 pub data Ship {
   name: Name,
@@ -38,7 +38,7 @@ pub data Figures {
   draft: Length?,
   waterline: Waterline?,
   km: Length?,
-  kg_solid: Position?,
+  kg_solid: Height?,
   slack_tanks: List<Filling>,
   free_surface_moment: FreeSurfaceMoment,
   free_surface_correction: Correction,

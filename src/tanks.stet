@@ -1,6 +1,6 @@
 // Tanks, what their contents weigh, and the rule for free surfaces.
 import ./tables { is_nearest, is_rounded_up, on_line }
-import ./units { Kind, Metres, Name, Position, TonneMetres, Tonnes, Weight }
+import ./units { Height, Kind, Metres, Name, Position, TonneMetres, Tonnes, Weight }
 
 pub type Hundredths = Decimal(2)
 pub type Thousandths = Decimal(3)
@@ -13,7 +13,7 @@ pub type Density = TenThousandths where 0 < it <= 5        // t/m³
 // The second moment of area of the liquid's surface about its fore-and-aft axis, in m⁴.
 pub type Inertia = Thousandths where 0 <= it <= 100_000_000
 
-pub data Level { percent: Percent, vcg: Position, lcg: Position, inertia: Inertia }
+pub data Level { percent: Percent, vcg: Height, lcg: Position, inertia: Inertia }
 
 // A table that left out some fillings could hide the largest free surface. So could one whose only
 // rows are for an empty and a full tank, where booklets print an inertia of 0.
@@ -53,7 +53,7 @@ pub fn Filling.weight(self) -> Weight {
 }
 
 // Returns the contents' vcg and lcg. The vcg is rounded up, which is the safe side for GM.
-pub fn Filling.centre(self) -> (Position, Position) {
+pub fn Filling.centre(self) -> (Height, Position) {
   // Both are on the straight line between the levels on either side of the filling.
   claim any at in 1..@tank.levels.size {
     is_between(@tank.levels[at - 1], @tank.levels[at], @percent, result.0, result.1)
@@ -70,7 +70,7 @@ spec fn is_between(
   below: Level,
   above: Level,
   percent: Percent,
-  vcg: Position,
+  vcg: Height,
   lcg: Position,
 ) -> Bool {
   part = percent.units - below.percent.units

@@ -5,7 +5,9 @@ pub type Metres = Decimal(3)
 pub type Tonnes = Decimal(3)
 pub type TonneMetres = Decimal(3)
 
-// A height above the keel, or a distance forward of the aft perpendicular.
+pub type Height = Metres where 0 <= it <= 1000  // above the keel
+
+// A distance forward of the aft perpendicular. It's negative for what overhangs the stern.
 pub type Position = Metres where -1000 <= it <= 1000
 pub type Weight = Tonnes where 0 <= it <= 5_000_000
 pub type Displacement = Tonnes where 0 < it <= 5_000_000
