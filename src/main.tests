@@ -3,6 +3,7 @@ import server/scenarios { CommandResult, run_command, start_command, write_file 
 import ./plans { Plan }
 import ./reports { Order }
 import ./searches { Cells, Search }
+import ./units { Metres }
 
 const coaster: [u8] = embed "../examples/coaster.json"
 const listing: [u8] = embed "../test/listing.out"
@@ -180,6 +181,71 @@ test "a vcg below the keel is refused" with scenarios {
     // With its deck containers there, the ballast exchange would pass with 3.764.
     expect run_edited(coaster, [(`"vcg": 11.6`, `"vcg": -11.6`)], "'gm >= 0.35'")
       == refused(1, `b.json: line 97: "conditions[4].items[2].vcg": must be 0 to 1000`)
+  })
+}
+
+const measure_from_aft = "must be measured forward of the aft perpendicular, "
+  + "and lie from a quarter to three quarters of the lbp"
+
+// Keeps the first four hydrostatic rows, and takes 48 from every lcg, lcb and lcf.
+fn coaster_from_midships() -> Text {
+  whole = coaster.utf8_lossy()
+  (first_rows, some(rest)) =
+    whole.cut_text(",\n      \{\"displacement\": 5000") else panic("it has a fifth row")
+  kept = "{first_rows}{rest[rest.find(']') else panic("the table ends")..]}"
+  parts = kept.split_text(`"lc`).map(part => Text(part))
+  var moved = copy parts[0]
+  for part in parts[1..] {
+    end = part.skip(4, ascii_set("0123456789."))  // The number follows `g": `, `b": ` or `f": `.
+    figure = Metres.read(part[4..end]) else panic("it's a number")
+    moved.add("\"lc{part[..4]}{figure - 48}{part[end..]}")
+  }
+
+  moved
+}
+
+test "a booklet that's measured from midships is refused" with scenarios {
+  with_booklet(() => {
+    // With the lightship's lcg as it was, the table alone gives it away.
+    rows = (`"lcb": 41, "lcf": 41`, `"lcb": 1, "lcf": 1`)
+    expect run_edited(small_ship, [rows])
+      == refused(1, `b.json: "ship.hydrostatics[0].lcb": ` + measure_from_aft)
+
+    others = [(`"lcg": 38`, `"lcg": -2`), (`"lcg": 40`, `"lcg": 0`), (`"lcg": 42`, `"lcg": 2`)]
+    expect run_edited(small_ship, [rows] + others)
+      == refused(1, `b.json: line 2: "ship.lightship.lcg": ` + measure_from_aft)
+
+    expect run_edited(small_ship, [(`41, "mct": 50}]`, `60.001, "mct": 50}]`)])
+      == refused(1, `b.json: "ship.hydrostatics[1].lcf": ` + measure_from_aft)
+
+    // Ballast departure's drafts would be 1.324 and 3.101. They're 2.213 and 3.990.
+    expect run_edited(coaster_from_midships(), [])
+      == refused(1, `b.json: line 5: "ship.lightship.lcg": ` + measure_from_aft)
+  })
+}
+
+test "figures at the very limits are accepted, and an item may overhang the stern" with scenarios {
+  with_booklet(() => {
+    timber = `{"name": "Timber", "kind": "cargo", "weight": 900, "vcg": 8, "lcg": 42}`
+    iron = `{"name": "Pig iron ballast", "kind": "other", "weight": 900, "vcg": 0, "lcg": 46}`
+    ramp = `{"name": "Stern ramp", "kind": "other", "weight": 100, "vcg": 10, "lcg": -4}`
+    expected = """
+      MV Test: 1 condition
+      Weights are in tonnes and lengths in metres. Trim is positive by the stern.
+
+      name     displacement  draft  draft_fwd  draft_aft   trim  gm_solid  gm_corrected
+      Docking      2000.000  3.000      1.100      4.900  3.800     4.000         4.000
+        slack:  none
+
+      """
+    expect run_edited(small_ship, [
+      (`"lcg": 38`, `"lcg": 20`),
+      (`8, "lcb": 41, "lcf": 41`, `8, "lcb": 20, "lcf": 60`),
+      (`6, "lcb": 41, "lcf": 41`, `6, "lcb": 60, "lcf": 20`),
+      ("Departure", "Docking"),
+      (timber, "{iron}, {ramp}"),
+      (`{"tank": "DB 1", "percent": 50}`, ""),
+    ]) == printed(expected)
   })
 }
 
