@@ -163,3 +163,39 @@ test "every vcg in a booklet has to be at or above the keel" (plan: Plan, vcg: P
     }
   }
 }
+
+// With any such lbp, a plan's own centres are in the middle half of the ship.
+type PlanLength = Metres where 70 <= it <= 160
+type Distance = Metres where -2000 <= it <= 2000
+
+test "the lightship's lcg, and every lcb and lcf, have to be in the middle half of the lbp" (
+  plan: Plan,
+  lbp: PlanLength,
+  drawn: Distance,
+) {
+  source = each_retyped(plan.json(), "lbp", lbp)[0]
+  aftmost = Metres.units(lbp.units.ceil_div(4))
+  foremost = Metres.units((3 * lbp.units).floor_div(4))
+  for figure in [drawn, 0, aftmost - 0.001, aftmost, foremost, foremost + 0.001] {
+    var places: List<(Text, Text)> = [("lightship.lcg", each_retyped(source, "lcg", figure)[0])]
+    for key in ["lcb", "lcf"] {
+      for at, retyped in each_retyped(source, key, figure) {
+        places.push(("hydrostatics[{at}].{key}", retyped))
+      }
+    }
+
+    for (place, retyped) in places {
+      if aftmost <= figure <= foremost {
+        expect verdict(retyped) == "accepted"
+      } else {
+        expect verdict(retyped)
+          .contains("\"ship.{place}\": must be measured forward of the aft perpendicular")
+      }
+    }
+  }
+}
+
+test "the lcg of an item or a tank is free" (plan: Plan, lcg: Position) {
+  // The first is the lightship's.
+  for source in each_retyped(plan.json(), "lcg", lcg)[1..] { expect verdict(source) == "accepted" }
+}
