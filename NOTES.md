@@ -2,10 +2,8 @@
 
 ## Open questions about the spec
 - **Should figures that no ship could have be refused?** Here each number is only held to a wide
-  range. So a slipped digit or sign is accepted: a draft that falls as the displacement rises, or
-  an `lcb` beyond the `lbp`. So is a booklet that's measured from midships,
-  if its `lcb` and `lcf` are all positive, and the example's drafts at the ends are then out by
-  0.9 m. The alternative is to refuse such booklets, or to call such conditions undecided.
+  range. So a slipped digit or sign is accepted: a draft that falls as the displacement rises.
+  The alternative is to refuse such booklets, or to call such conditions undecided.
 
 ## Rules that must always hold
 1. Every slack tank costs me its largest free-surface moment, however little or much is in it.

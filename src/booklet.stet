@@ -2,7 +2,7 @@
 import json { Json }
 import scan
 import ./fields { Field }
-import ./hydrostatics { reaches }
+import ./hydrostatics { Centre, Length, reaches }
 import ./ranges { Limits }
 import ./stability { Condition, DryItem, Figures, Ship }
 import ./tanks { Density, Filling, Percent, Tank }
@@ -38,6 +38,9 @@ fn work_out_all(file: File) -> Booklet fails Invalid {
     }
   }
 
+  // A booklet that's measured from midships is refused, even if it has no conditions.
+  claim if succeeds { file.ship.is_measured_from_aft() }
+
   // Its figures are just those that `work_out` gives for its entry, so all of that function's
   // claims hold of them.
   claim if succeeds {
@@ -49,6 +52,7 @@ fn work_out_all(file: File) -> Booklet fails Invalid {
     }
   }
 
+  refuse_misplaced_centres(file.ship)
   refuse_repeats("the booklet has two tanks", file.tanks.map(tank => tank.name))
   refuse_repeats("the booklet has two conditions", file.conditions.map(entry => entry.name))
   refuse_repeats(
@@ -87,6 +91,8 @@ fn work_out_entry(
   entry: ConditionEntry,
   tanks_by_name: Map<Name, Frozen<Tank>>,
 ) -> Figures {
+  proved require ship.is_measured_from_aft()
+
   claim if succeeds { is_faithful(result, ship, entry) }
 
   // Each tank that's listed as neither empty nor pressed full is slack.
@@ -130,6 +136,25 @@ fn resolve(entry: ConditionEntry, tanks_by_name: Map<Name, Frozen<Tank>>) -> Con
   })
 
   Condition { name: entry.name, items: entry.items, fillings }
+}
+
+// This isn't a `where` on Ship, since that couldn't say which row is wrong.
+fn refuse_misplaced_centres(ship: Ship) {
+  claim succeeds == ship.is_measured_from_aft()
+
+  refuse_misplaced("lightship.lcg", ship.lightship.lcg, ship.lbp)
+  for at, row in ship.hydrostatics {
+    refuse_misplaced("hydrostatics[{at}].lcb", row.lcb, ship.lbp)
+    refuse_misplaced("hydrostatics[{at}].lcf", row.lcf, ship.lbp)
+  }
+}
+
+fn refuse_misplaced(place: Str, centre: Centre, lbp: Length) {
+  if lbp <= centre * 4 <= lbp * 3 { return }
+  fail Invalid {
+    message: "\"ship.{place}\": must be measured forward of the aft perpendicular, "
+      + "and lie from a quarter to three quarters of the lbp",
+  }
 }
 
 fn refuse_repeats(problem: Str, names: [Text]) {

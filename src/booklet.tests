@@ -67,7 +67,9 @@ test "the hydrostatic table has to be in order, and fit the ship" {
     == `line 3: "ship.hydrostatics": must be in order of rising displacement`
   first_row = `{"displacement": 2000, "draft": 1, "km": 9, "lcb": 50, "lcf": 50, "mct": 100},`
   expect refusal(first_row, "") == `line 3: "ship.hydrostatics": must have two rows or more`
-  expect refusal(`"lbp": 100`, `"lbp": 49`) == `line 1: "ship": has an lcf that's beyond its lbp`
+  expect refusal(`"lbp": 100`, `"lbp": 49`)
+    == `"ship.lightship.lcg": must be measured forward of the aft perpendicular, `
+      + "and lie from a quarter to three quarters of the lbp"
 }
 
 test "an item is cargo or other, whatever it weighs" {

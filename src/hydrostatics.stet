@@ -5,12 +5,17 @@ import ./units { Displacement, Metres, Position, TonneMetres }
 pub type Length = Metres where 0 < it <= 1000
 pub type TrimMoment = TonneMetres where 0 < it <= 1_000_000  // to change trim by 1 cm
 
+// A centre of the ship itself. booklet.stet checks it against the lbp, with the same message.
+pub type Centre = Metres
+  where 0 < it <= 1000,
+    "must be measured forward of the aft perpendicular, and lie from a quarter to three quarters of the lbp"
+
 pub data Row {
   displacement: Displacement,
   draft: Length,  // at the centre of flotation
   km: Length,
-  lcb: Length,
-  lcf: Length,
+  lcb: Centre,
+  lcf: Centre,
   mct: TrimMoment,
 }
 

@@ -1,17 +1,28 @@
 // Works out the figures of one loading condition.
-import ./hydrostatics { Length, Waterline, reaches }
+import ./hydrostatics { Centre, Length, Waterline, reaches }
 import ./moments { Item }
 import ./tanks { Filling }
 import ./units { Displacement, Height, Kind, Metres, Name, Position, TonneMetres, Tonnes }
 
-pub data Lightship { weight: Displacement, vcg: Height, lcg: Position }
+pub data Lightship { weight: Displacement, vcg: Height, lcg: Centre }
 
 pub data Ship {
   name: Name,
   lbp: Length,  // between perpendiculars
   lightship: Lightship,
   hydrostatics: hydrostatics.Table,
-} where hydrostatics.all(row => row.lcf <= lbp), "has an lcf that's beyond its lbp"
+}
+
+// A ship's own centres are near midships, so any others were measured from somewhere else.
+pub spec fn Ship.is_measured_from_aft(self) -> Bool {
+  is_in_middle_half(@lightship.lcg, @lbp) and every row in @hydrostatics {
+    is_in_middle_half(row.lcb, @lbp) and is_in_middle_half(row.lcf, @lbp)
+  }
+}
+
+spec fn is_in_middle_half(centre: Centre, lbp: Length) -> Bool {
+  lbp.units <= 4 * centre.units <= 3 * lbp.units
+}
 
 // Only a tank has a free surface, so a condition can't give its ballast or fuel as items.
 pub type DryItem = Item
@@ -95,6 +106,8 @@ spec fn kilograms_in_tanks(fillings: [Filling], kind: Kind) -> Int {
 }
 
 pub fn work_out(ship: Ship, condition: Condition) -> Figures fails TooLarge {
+  proved require ship.is_measured_from_aft()
+
   // Every tank's moment is counted, once.
   claim if succeeds {
     result.free_surface_moment.units
