@@ -249,6 +249,18 @@ test "figures at the very limits are accepted, and an item may overhang the ster
   })
 }
 
+test "a draft that isn't more than the row before's is refused" with scenarios {
+  with_booklet(() => {
+    problem = `"ship.hydrostatics": must have a draft in each row that's more than the row before's`
+    expect run_edited(small_ship, [(`"draft": 4`, `"draft": 2`)])
+      == refused(1, "b.json: line 3: " + problem)
+
+    // The ballast exchange would float at 0.868 m, and not at 5.142.
+    expect run_edited(coaster, [(`"draft": 5.1`, `"draft": 0.51`)])
+      == refused(1, "b.json: line 6: " + problem)
+  })
+}
+
 // The rest compares the command with the models in plans.tests, searches.tests and reports.tests.
 
 const every_column = "name,deadweight,cargo,ballast,fuel,draft_max,lcg,kg,free_surface_moment,"
