@@ -201,3 +201,21 @@ test "the lcg of an item or a tank is free" (plan: Plan, lcg: Position) {
   // The first is the lightship's.
   for source in each_retyped(plan.json(), "lcg", lcg)[1..] { expect verdict(source) == "accepted" }
 }
+
+test "each draft has to be more than the one before" (plan: Plan, drawn: Length) {
+  source = plan.json()
+  drafts = json.decode<File>(source).ship.hydrostatics.map(row => row.draft)
+  for at, draft in drafts {
+    var figures: List<Metres> = [drawn, draft.div(10, :ceiling), draft * 10]
+    for other in drafts { figures.extend([other - 0.001, other, other + 0.001]) }
+    for figure in figures {
+      said = verdict(each_retyped(source, "draft", figure)[at])
+      if drafts[..at].all(before => before < figure)
+          and drafts[at + 1..].all(after => figure < after) {
+        expect said == "accepted"
+      } else {
+        expect said.contains(`"ship.hydrostatics": must have a draft`)
+      }
+    }
+  }
+}

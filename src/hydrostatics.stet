@@ -46,6 +46,15 @@ pub fn row_at(rows: Table, displacement: Displacement) -> Row? {
   }
 }
 
+// Taking on weight never lifts the ship.
+pub proof fn heavier_floats_no_higher(rows: Table, light: Displacement, heavy: Displacement) {
+  require light < heavy
+
+  claim if row_at(rows, light) is some(before) and row_at(rows, heavy) is some(after) {
+    before.draft <= after.draft
+  }
+}
+
 pub spec fn reaches(rows: Table, displacement: Displacement) -> Bool {
   rows[0].displacement <= displacement <= rows[rows.size - 1].displacement
 }
