@@ -1,9 +1,7 @@
 # Notes
 
 ## Open questions about the spec
-- **Should figures that no ship could have be refused?** Here each number is only held to a wide
-  range. So a slipped digit or sign is accepted: a draft that falls as the displacement rises.
-  The alternative is to refuse such booklets, or to call such conditions undecided.
+None.
 
 ## Rules that must always hold
 1. Every slack tank costs me its largest free-surface moment, however little or much is in it.
@@ -15,6 +13,8 @@
 6. Every condition that passes is listed once, in the order I asked for, with true reasons and all
    of its slack tanks.
 7. The displacement, drafts, trim and GM are what I'd get by hand from the booklet.
+8. No figure is ever printed from a booklet that has ballast or fuel as an item, a `vcg` below the
+   keel, a centre of the ship outside the middle half of its `lbp`, or a draft that doesn't rise.
 
 ## Other rules
 - A tank that a condition doesn't list is empty.

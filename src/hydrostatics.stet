@@ -21,7 +21,9 @@ pub data Row {
 
 pub type Table = List<Row>
   where it.size >= 2, "must have two rows or more",
-    tables.is_rising(it, row => row.displacement.units), "must be in order of rising displacement"
+    tables.is_rising(it, row => row.displacement.units), "must be in order of rising displacement",
+    tables.is_rising(it, row => row.draft.units),
+    "must have a draft in each row that's more than the row before's"
 
 // Returns none if the table doesn't reach this displacement. KM is rounded down, which is the safe
 // side for GM.
@@ -52,6 +54,45 @@ pub proof fn heavier_floats_no_higher(rows: Table, light: Displacement, heavy: D
 
   claim if row_at(rows, light) is some(before) and row_at(rows, heavy) is some(after) {
     before.draft <= after.draft
+  }
+
+  // Either both are between the same two rows, or there's a row between them.
+  before = row_at(rows, light) else return
+  after = row_at(rows, heavy) else return
+  prove every i in 1..rows.size {
+    every j in 1..rows.size {
+      if is_between(rows[i - 1], before, rows[i]) and is_between(rows[j - 1], after, rows[j]) {
+        before.draft <= after.draft
+      }
+    }
+  } by {
+    rises(rows, i, j - 1)
+    rises(rows, j, i - 1)
+    stays_between(rows[i - 1], before, rows[i])
+    stays_between(rows[j - 1], after, rows[j])
+    keeps_order(rows[i - 1], before, after, rows[i])
+  }
+}
+
+proof fn rises(rows: Table, low: Int, high: Int) {
+  claim if 0 <= low <= high < rows.size {
+    rows[low].displacement <= rows[high].displacement and rows[low].draft <= rows[high].draft
+  }
+
+  if 0 <= low < high < rows.size { rises(rows, low, high - 1) }
+}
+
+proof fn stays_between(below: Row, row: Row, above: Row) {
+  require below.displacement < above.displacement, below.draft < above.draft
+
+  claim if is_between(below, row, above) { below.draft <= row.draft <= above.draft }
+}
+
+proof fn keeps_order(below: Row, light: Row, heavy: Row, above: Row) {
+  require light.displacement < heavy.displacement, below.draft < above.draft
+
+  claim if is_between(below, light, above) and is_between(below, heavy, above) {
+    light.draft <= heavy.draft
   }
 }
 
