@@ -106,6 +106,7 @@ spec fn kilograms_in_tanks(fillings: [Filling], kind: Kind) -> Int {
 }
 
 pub fn work_out(ship: Ship, condition: Condition) -> Figures fails TooLarge {
+  // The drafts at the ends take the LCF to be measured from the aft perpendicular.
   proved require ship.is_measured_from_aft()
 
   // Every tank's moment is counted, once.
