@@ -38,7 +38,7 @@ pub fn row_at(rows: Table, displacement: Displacement) -> Row? {
   }
 
   point = try tables.locate(rows, row => row.displacement.units, displacement.units)
-  Row {
+  found = Row {
     displacement,
     draft: point.value(row => row.draft, :half_even),
     km: point.value(row => row.km, :floor),
@@ -46,6 +46,10 @@ pub fn row_at(rows: Table, displacement: Displacement) -> Row? {
     lcf: point.value(row => row.lcf, :half_even),
     mct: point.value(row => row.mct, :half_even),
   }
+
+  // Without this step, the proof needs a long search.
+  prove is_between(point.below, found, point.above)
+  found
 }
 
 // Taking on weight never lifts the ship.

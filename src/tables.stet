@@ -1,7 +1,7 @@
 // Straight-line interpolation in the booklet's tables. Nothing is extrapolated.
 
 // A point that is `part / whole` of the way from one row of a table to the next.
-pub type Point<Row> { below: Row, above: Row, part: Int, whole: Int }
+pub type Point<Row> { pub readonly below: Row, pub readonly above: Row, part: Int, whole: Int }
 
 pub fn is_rising<Row>(rows: [Row], key: fn(Row) -> Int) -> Bool {
   for at in 1..rows.size {
