@@ -15,6 +15,12 @@ None.
 7. The displacement, drafts, trim and GM are what I'd get by hand from the booklet.
 8. No figure is ever printed from a booklet that has ballast or fuel as an item, a `vcg` below the
    keel, a centre of the ship outside the middle half of its `lbp`, or a draft that doesn't rise.
+9. The weights on a `change:` line add up exactly to the plan's displacement less the condition's,
+   and no tank that differs is left out.
+10. My plan gets just the figures, and the verdict on a search, that it would get as a condition in
+    the booklet.
+11. Giving a plan never changes a condition's own figures, or whether it matches a search of the old
+    fields, which are all but `distance` and `tonnes_apart`.
 
 ## Other rules
 - A tank that a condition doesn't list is empty.
@@ -54,3 +60,13 @@ None.
 - Ties in a sort keep the booklet's order, and names are sorted without regard to case. Digits are
   sorted as text, so "LC10" comes before "LC5". The undecided conditions are sorted too.
 - A second `--sort` is refused. Several fields go in one, as in `--sort -cargo,gm`.
+- A second `--plan` is refused too, with exit code 2.
+- A plan is refused for all that a condition is, except that it may share a condition's name. A
+  mistake in the booklet is reported first, then one in the plan, and then one in the search.
+- A booklet may have limits for `distance` or `tonnes_apart`, and still opens without a plan.
+- Cargo in a tank is compared as that tank, and isn't among the cargo items.
+- A tank's density is compared only through its weight. So a tank with the same percent and weight
+  isn't a change, and one whose percent alone differs is a change of `+0 t`.
+- If the plan lacks a draft at the ends or its GM, every `distance` is missing, its own too. The
+  usual order is then by `tonnes_apart`.
+- With a plan, an empty `--sort ''` keeps the booklet's order.
