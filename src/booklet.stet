@@ -1,4 +1,5 @@
 // Reads a booklet's JSON, checks that its parts fit together, and works out every condition.
+// The user's own plan is read in the same way, as one more condition.
 import json { Json }
 import scan
 import ./fields { Field }
@@ -8,7 +9,14 @@ import ./stability { Condition, DryItem, Figures, Ship }
 import ./tanks { Density, Filling, Percent, Tank }
 import ./units { Name }
 
-pub data Booklet { ship_name: Name, limits: List<Limits>, conditions: List<Figures> }
+pub type Booklet {
+  pub readonly ship: Ship,
+  pub readonly tanks: List<Tank>,
+  pub readonly limits: List<Limits>,
+  pub conditions: List<Figures>,
+}
+  claim @ship.is_measured_from_aft()
+
 pub data Invalid { message: Text }
 
 data File {
@@ -24,10 +32,17 @@ File is Json
 data ConditionEntry { name: Name, items: List<DryItem>, tanks: List<FillingEntry> }
 data FillingEntry { tank: Name, percent: Percent, density: Density? }
 
-pub fn read(source: [u8]) -> Booklet fails Invalid {
-  // The reader is strict, so that a misspelled name is refused and isn't taken as left out.
-  file = json.decode_strict<File>(source) catch e { fail Invalid { message: describe(e, source) } }
-  work_out_all(file)
+ConditionEntry is Json
+
+pub fn read(source: [u8]) -> Booklet fails Invalid { work_out_all(decode<File>(source)) }
+
+pub fn Booklet.read_plan(self, source: [u8]) -> Figures fails Invalid {
+  work_out_entry(@ship, decode<ConditionEntry>(source), by_name(@tanks))
+}
+
+// The reader is strict, so that a misspelled name is refused and isn't taken as left out.
+fn decode<T: Json + Owned>(source: [u8]) -> T fails Invalid {
+  json.decode_strict<T>(source) catch e { fail Invalid { message: describe(e, source) } }
 }
 
 fn work_out_all(file: File) -> Booklet fails Invalid {
@@ -66,7 +81,7 @@ fn work_out_all(file: File) -> Booklet fails Invalid {
     conditions.push(work_out_entry(file.ship, entry, tanks_by_name))
   }
 
-  Booklet { ship_name: file.ship.name, limits: file.limits, conditions }
+  Booklet { ship: file.ship, tanks: file.tanks, limits: file.limits, conditions }
 }
 
 fn by_name(listed: [Tank]) -> Map<Name, Frozen<Tank>> {

@@ -1,4 +1,4 @@
-// The command: reads the arguments and the booklet, and prints the report.
+// The command: reads the arguments, the booklet and any plan, and prints the report.
 import cli
 import io
 import system
@@ -8,28 +8,30 @@ import ./order
 import ./query
 import ./report
 import ./search
+import ./stability { Figures }
 
 // Searches a stability booklet's loading conditions. With no search, lists them all.
 data Options {
   file: cli.File,      // the booklet, in JSON
   search: Text?,       // such as "gm_corrected >= 0.35 and trim between aft limits"
   sort: cli.AnyText?,  // such as "-gm,trim", where a minus means largest first
+  plan: cli.File?,     // your own condition, in JSON, to compare the booklet's with
 }
 
 Options is cli.Cli {
-  file as "BOOKLET", search as "SEARCH", sort as "-s --sort FIELDS"
+  file as "BOOKLET", search as "SEARCH", sort as "-s --sort FIELDS", plan as "--plan FILE"
 }
 
-fn answer(take contents: Booklet, options: Options) -> Text {
+fn answer(take contents: Booklet, plan: Figures?, options: Options) -> Text {
   keys = order.parse(options.sort?.text() else "") catch e {
     fail Mistake { message: "--sort: {e.message}" }
   }
 
   order.sort(edit contents.conditions, keys)
 
-  text = options.search else return report.listing(contents, keys)
+  text = options.search else return report.listing(contents, plan, keys)
   asked = query.parse(text, contents.limits)
-  report.findings(contents, asked, search.run(asked, contents.conditions), keys)
+  report.findings(contents, plan, asked, search.run(asked, contents.conditions), keys)
 }
 
 fn complain(exit_code: u8, message: Str) -> u8 {
@@ -43,7 +45,15 @@ fn main() -> u8 {
     return complain(1, "{options.file.text()}: {e.message}")
   }
 
-  output = answer(contents, options) catch e { return complain(2, e.message) }
+  var plan: Figures? = none
+  if options.plan is some(file) {
+    plan_source = io.read(file.path()) catch e { return complain(1, e.unquoted()) }
+    plan = contents.read_plan(plan_source) catch e {
+      return complain(1, "{file.text()}: {e.message}")
+    }
+  }
+
+  output = answer(contents, plan, options) catch e { return complain(2, e.message) }
   io.with_stdout(print => print(output)) catch e {
     return complain(3, "the output is incomplete: {e.text()}")
   }

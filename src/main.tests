@@ -261,6 +261,105 @@ test "a draft that isn't more than the row before's is refused" with scenarios {
   })
 }
 
+// These give the command a plan of the user's own.
+
+const test_ship = """
+  "ship": \{"name": "MV Test", "lbp": 80,
+    "lightship": \{"weight": 1000, "vcg": 5, "lcg": 38},
+    "hydrostatics": [
+      \{"displacement": 1000, "draft": 2, "km": 8, "lcb": 41, "lcf": 40, "mct": 50},
+      \{"displacement": 3000, "draft": 4, "km": 6, "lcb": 41, "lcf": 40, "mct": 50}]},
+  "tanks": [
+    \{"name": "DB 1", "kind": "ballast", "capacity": 200, "density": 1, "levels": [
+      \{"percent": 0, "vcg": 0, "lcg": 40, "inertia": 0},
+      \{"percent": 50, "vcg": 0.5, "lcg": 40, "inertia": 800},
+      \{"percent": 100, "vcg": 1, "lcg": 40, "inertia": 0}]},
+    \{"name": "Fuel", "kind": "fuel", "capacity": 100, "density": 0.9, "levels": [
+      \{"percent": 0, "vcg": 0, "lcg": 20, "inertia": 0},
+      \{"percent": 50, "vcg": 0.5, "lcg": 20, "inertia": 100},
+      \{"percent": 100, "vcg": 1, "lcg": 20, "inertia": 0}]}]
+  """
+
+const timber_load = """
+  \{"name": "Timber",
+   "items": [\{"name": "Timber", "kind": "cargo", "weight": 900, "vcg": 7, "lcg": 42}],
+   "tanks": [\{"tank": "DB 1", "percent": 100}, \{"tank": "Fuel", "percent": 50}]}
+  """
+
+const voyage_12 = """
+  \{"name": "Voyage 12", "items": [
+    \{"name": "Logs", "kind": "cargo", "weight": 600, "vcg": 6, "lcg": 43},
+    \{"name": "Deck logs", "kind": "cargo", "weight": 250, "vcg": 9.5, "lcg": 40},
+    \{"name": "Stores", "kind": "other", "weight": 10.5, "vcg": 8, "lcg": 10}],
+   "tanks": [\{"tank": "Fuel", "percent": 100}, \{"tank": "DB 1", "percent": 50}]}
+  """
+
+fn run_with_plan(conditions: [Str], mine: Str, arguments: Str = "") -> CommandResult {
+  write_file("b.json", "\{{test_ship}, \"conditions\": [{conditions.join(", ")}]}")
+  write_file("mine.json", mine)
+  run_command("b.json {arguments} --plan mine.json")
+}
+
+test "the plan has just the usual columns, and isn't counted" with scenarios {
+  with_booklet(() => {
+    expected = """
+      MV Test: 0 conditions
+      Weights are in tonnes and lengths in metres. Trim is positive by the stern.
+
+      PLAN
+      name       displacement  draft  draft_fwd  draft_aft   trim  gm_solid  gm_corrected
+      Voyage 12      2050.500  3.050      2.613      3.486  0.873     1.487         1.096
+        slack:  DB 1 at 50% (max 800 t·m)
+
+      """
+    expect run_with_plan([], voyage_12, each("", "--sort cargo")) == printed(expected)
+  })
+}
+
+test "a search tests the plan too, and a plan that fails it ends with 0" with scenarios {
+  with_booklet(() => {
+    no_vcg = voyage_12.replace(`"vcg": 6, `, "")
+    (mine, typed, note) = each(
+      (voyage_12, "gm > 1 or trim > 1", "passed: gm_corrected 1.096 > 1"),
+      (voyage_12, "true", "passed: the search is true of any figures"),
+      (voyage_12, "gm >= 1.25 and trim > 0", "failed: gm_corrected 1.096 < 1.25"),
+      (voyage_12, "gm > 2 or trim > 1", "failed: gm_corrected 1.096 <= 2, trim 0.873 <= 1"),
+      (voyage_12, "gm > 1 and false", "failed: the search is false of any figures"),
+      (no_vcg[..], "gm > 1 or trim > 0", "lacks:  gm_corrected"),
+    )
+    result = run_with_plan([timber_load], mine, "'{typed}'")
+    expect result.exit_code == 0 and result.stdout.lines()[6] == "  {note}"
+  })
+}
+
+test "a plan is refused for all that a condition is, and its file is named" with scenarios {
+  with_booklet(() => {
+    (from, to, problem) = each(
+      (`"cargo"`, `"ballast"`, `line 2: "items[0]": can't be ballast or fuel, which go in a tank`),
+      (`"vcg": 7`, `"vcg": -7`, `line 2: "items[0].vcg": must be 0 to 1000`),
+      (`"vcg"`, `"vgc"`, `"items[0]": line 2: vgc isn't allowed here`),
+      ("50}", "99.999}", `line 3: "tanks[1].percent": must have at most 2 digits after the point`),
+      ("DB 1", "DB 9", `condition "Timber": there's no tank named "DB 9"`),
+      ("DB 1", "Fuel", `condition "Timber" has two fillings for the tank named "Fuel"`),
+      ("900", "5000000", `condition "Timber": its displacement is over 5,000,000 t`),
+      ("]}", "", "line 3: must be JSON, but ends too soon"),
+    )
+    result = run_with_plan([timber_load], timber_load.replace(from, to))
+    expect result.exit_code == 1 and result.stdout == ""
+    expect result.stderr.starts_with("screener: mine.json: {problem}")
+  })
+}
+
+test "a plan that's missing or has no tanks ends with 1, and a second one with 2" with scenarios {
+  with_booklet(() => {
+    expect run_command("booklet.json --plan x") == refused(1, "x: no such file or folder")
+    expect run_with_plan([], `{"name": "Dry", "items": []}`)
+      == refused(1, `mine.json: line 1: "tanks": is needed`)
+    expect run_with_plan([], voyage_12, "--plan mine.json")
+      == refused(2, "--plan was given twice (see --help)")
+  })
+}
+
 // The rest compares the command with the models in plans.tests, searches.tests and reports.tests.
 
 const every_column = "name,deadweight,cargo,ballast,fuel,draft_max,lcg,kg,free_surface_moment,"

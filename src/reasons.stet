@@ -1,4 +1,4 @@
-// Says why a condition passed a search.
+// Says why a condition passed or failed a search.
 import filters { Comparison, Filter, Operand, Value }
 import json
 import ./fields

@@ -3,7 +3,7 @@ import unicode { Align }
 import ./booklet { Booklet }
 import ./fields { Field, Reading }
 import ./order { SortKey }
-import ./query { Query }
+import ./query { Query, Verdict }
 import ./reasons
 import ./search { Results }
 import ./stability { Figures, Gap }
@@ -27,39 +27,72 @@ const usual_columns: List<Column> = [
 // A condition, and the lines that say why it's listed where it is.
 type Entry { figures: read Figures, notes: List<Text> = [] }
 
-pub fn listing(booklet: Booklet, keys: [SortKey]) -> Text {
+pub fn listing(booklet: Booklet, plan: Figures?, keys: [SortKey]) -> Text {
   count = booklet.conditions.size.with_noun("condition", "conditions")
   entries = booklet.conditions.map(figures => Entry { figures })
-  "{booklet.ship_name}: {count}\n{legend}{section(entries, keys)}"
+  var text = "{booklet.ship.name}: {count}\n{legend}"
+  if plan is some(figures) {
+    text.add(plan_section(Entry { figures }))
+    if not entries.is_empty() { text.add("\nCONDITIONS") }
+  }
+
+  text + section(entries, columns_for(keys))
 }
 
-pub fn findings(booklet: Booklet, asked: Query, results: Results, keys: [SortKey]) -> Text {
+pub fn findings(
+  booklet: Booklet,
+  plan: Figures?,
+  asked: Query,
+  results: Results,
+  keys: [SortKey],
+) -> Text {
   conditions = booklet.conditions
-  matches = results.matches.map(at => {
-    why = reasons.explain(asked, conditions[at])
-    passed = if why.is_empty() { "the search is true of any figures" } else { why.join(", ") }
-    Entry { figures: conditions[at], notes: ["passed: {passed}"] }
-  })
-
+  matches = results.matches.map(at => judged(conditions[at], asked, :passed))
   undecided = results.undecided.map(entry => {
-    lacking = entry.lacking.map(field => field.name).join(", ")
-    Entry { figures: conditions[entry.at], notes: ["lacks:  {lacking}"] }
+    judged(conditions[entry.at], asked, :undecided(entry.lacking))
   })
 
   found = matches.size.with_noun("match", "matches")
   count = conditions.size.with_noun("condition", "conditions")
-  var text = "{booklet.ship_name}: {found} and {undecided.size} undecided, of {count}\n{legend}"
-  if not matches.is_empty() { text.add("\nMATCHES{section(matches, keys)}") }
-  if not undecided.is_empty() { text.add("\nUNDECIDED{section(undecided, keys)}") }
+  var text = "{booklet.ship.name}: {found} and {undecided.size} undecided, of {count}\n{legend}"
+  if plan is some(figures) {
+    text.add(plan_section(judged(figures, asked, asked.verdict(figures))))
+  }
+
+  columns = columns_for(keys)
+  if not matches.is_empty() { text.add("\nMATCHES{section(matches, columns)}") }
+  if not undecided.is_empty() { text.add("\nUNDECIDED{section(undecided, columns)}") }
   text
 }
 
-// A field that the rows are sorted by gets a column too.
-fn section(entries: [Entry], keys: [SortKey]) -> Text {
-  if entries.is_empty() { return "" }
+fn judged(figures: Figures, asked: Query, verdict: Verdict) -> Entry {
+  from figures
 
+  note = match verdict {
+    :passed => "passed: {why(asked, figures) else "the search is true of any figures"}"
+    :failed => "failed: {why(asked, figures) else "the search is false of any figures"}"
+    :undecided(lacking) => "lacks:  {lacking.map(field => field.name).join(", ")}"
+  }
+
+  Entry { figures, notes: [note] }
+}
+
+fn why(asked: Query, figures: Figures) -> Text? {
+  deciding = reasons.explain(asked, figures)
+  if deciding.is_empty() { none } else { deciding.join(", ") }
+}
+
+fn plan_section(entry: Entry) -> Text { "\nPLAN{section([entry], usual_columns)}" }
+
+// A field that the rows are sorted by gets a column too.
+fn columns_for(keys: [SortKey]) -> List<Column> {
   var columns = copy usual_columns
   for key in keys { columns.push_unique(:field(key.field)) }
+  columns
+}
+
+fn section(entries: [Entry], columns: [Column]) -> Text {
+  if entries.is_empty() { return "" }
 
   var rows: List<List<Text>> = [columns.map(column => column.heading())]
   for entry in entries { rows.push(columns.map(column => column.cell(entry.figures))) }
