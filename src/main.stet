@@ -3,6 +3,7 @@ import cli
 import io
 import system
 import ./booklet { Booklet }
+import ./comparison
 import ./fields { Mistake }
 import ./order
 import ./query
@@ -41,16 +42,19 @@ fn complain(exit_code: u8, message: Str) -> u8 {
 fn main() -> u8 {
   options = cli.read<Options>("screener", reject_repeats: true) catch e { return cli.report(e) }
   source = io.read(options.file.path()) catch e { return complain(1, e.unquoted()) }
-  contents = booklet.read(source) catch e {
+  var contents = booklet.read(source) catch e {
     return complain(1, "{options.file.text()}: {e.message}")
   }
 
   var plan: Figures? = none
   if options.plan is some(file) {
     plan_source = io.read(file.path()) catch e { return complain(1, e.unquoted()) }
-    plan = contents.read_plan(plan_source) catch e {
+    var planned = contents.read_plan(plan_source) catch e {
       return complain(1, "{file.text()}: {e.message}")
     }
+
+    comparison.compare_all(edit contents.conditions, edit planned, contents.tanks)
+    plan = planned
   }
 
   output = answer(contents, plan, options) catch e { return complain(2, e.message) }

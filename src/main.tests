@@ -332,6 +332,23 @@ test "a search tests the plan too, and a plan that fails it ends with 0" with sc
   })
 }
 
+test "each condition says how the plan differs from it" with scenarios {
+  with_booklet(() => {
+    no_lcg = timber_load.replace(`, "lcg": 42`, "")
+    (mine, lines) = each(
+      (
+        voyage_12,
+        [
+          "  plan:   draft_fwd -0.207, draft_aft +0.017, gm_corrected -0.345",
+          "  change: cargo items -50 t, other items +10.5 t, DB 1 100% to 50% (-100 t), Fuel 50% to 100% (+45 t)",
+        ],
+      ),
+      (no_lcg[..], ["  plan:   draft_fwd ?, draft_aft ?, gm_corrected +0.000", "  change: none"]),
+    )
+    expect run_with_plan([timber_load], mine).stdout.lines().last_items(2) == lines
+  })
+}
+
 test "a plan is refused for all that a condition is, and its file is named" with scenarios {
   with_booklet(() => {
     (from, to, problem) = each(

@@ -1,13 +1,15 @@
 // Lays out conditions as a table, with lines of detail under each row.
 import unicode { Align }
 import ./booklet { Booklet }
+import ./changes { Change }
 import ./fields { Field, Reading }
 import ./order { SortKey }
 import ./query { Query, Verdict }
 import ./reasons
 import ./search { Results }
-import ./stability { Figures, Gap }
+import ./stability { Comparison, Figures, Gap }
 import ./tanks { Filling }
+import ./units { Metres }
 
 const legend = "Weights are in tonnes and lengths in metres. Trim is positive by the stern.\n"
 
@@ -25,7 +27,7 @@ const usual_columns: List<Column> = [
 ]
 
 // A condition, and the lines that say why it's listed where it is.
-type Entry { figures: read Figures, notes: List<Text> = [] }
+type Entry { figures: read Figures, notes: List<Text> = [], is_plan: Bool = false }
 
 pub fn listing(booklet: Booklet, plan: Figures?, keys: [SortKey]) -> Text {
   count = booklet.conditions.size.with_noun("condition", "conditions")
@@ -82,7 +84,9 @@ fn why(asked: Query, figures: Figures) -> Text? {
   if deciding.is_empty() { none } else { deciding.join(", ") }
 }
 
-fn plan_section(entry: Entry) -> Text { "\nPLAN{section([entry], usual_columns)}" }
+fn plan_section(entry: Entry) -> Text {
+  "\nPLAN{section([Entry { ..entry, is_plan: true }], usual_columns)}"
+}
 
 // A field that the rows are sorted by gets a column too.
 fn columns_for(keys: [SortKey]) -> List<Column> {
@@ -103,7 +107,7 @@ fn section(entries: [Entry], columns: [Column]) -> Text {
   var text = "\n{lines[0]}\n"
   for at, entry in entries {
     text.add("{lines[at + 1]}\n")
-    for detail in entry.notes + details(entry.figures) { text.add("  {detail}\n") }
+    for detail in entry.details() { text.add("  {detail}\n") }
   }
 
   text
@@ -122,11 +126,19 @@ fn Column.cell(self, figures: Figures) -> Text {
   reading?.printed() else "?"
 }
 
-fn details(figures: Figures) -> List<Text> {
-  slack = figures.slack_tanks.map(describe_slack)
-  var lines = figures.gaps.map(gap => "gap:    {describe_gap(gap)}")
-  lines.push("slack:  {if slack.is_empty() { "none" } else { slack.join(", ") }}")
+fn Entry.details(self) -> List<Text> {
+  var lines = @notes + @figures.gaps.map(gap => "gap:    {describe_gap(gap)}")
+  lines.push("slack:  {listed(@figures.slack_tanks.map(describe_slack))}")
+  if not @is_plan and @figures.comparison is some(comparison) {
+    lines.push("plan:   {describe_differences(comparison)}")
+    lines.push("change: {listed(comparison.changes.map(describe_change))}")
+  }
+
   lines
+}
+
+fn listed(parts: [Text]) -> Text {
+  if parts.is_empty() { "none" } else { parts.join(", ") }
 }
 
 fn describe_slack(filling: Filling) -> Text {
@@ -141,4 +153,31 @@ fn describe_gap(gap: Gap) -> Text {
     :no_lcg(item) => "\"{item}\" has no lcg"
     :outside_hydrostatics => "the displacement is outside the hydrostatic table"
   }
+}
+
+fn describe_differences(comparison: Comparison) -> Text {
+  "draft_fwd {describe_difference(comparison.draft_fwd)}, "
+    + "draft_aft {describe_difference(comparison.draft_aft)}, "
+    + "gm_corrected {describe_difference(comparison.gm_corrected)}"
+}
+
+fn describe_difference(difference: Metres?) -> Text {
+  difference.map(known => signed(known)) else "?"
+}
+
+fn describe_change(change: Change) -> Text {
+  weight = signed(change.weight).without_trailing_zeros()
+  match change.part {
+    :cargo_items => "cargo items {weight} t"
+    :other_items => "other items {weight} t"
+    :tank(name, from, to) => {
+      was = from.text().without_trailing_zeros()
+      now = to.text().without_trailing_zeros()
+      "{name} {was}% to {now}% ({weight} t)"
+    }
+  }
+}
+
+fn signed<D: Decimal>(number: D) -> Text {
+  if number.units < 0 { number.text() } else { "+{number.text()}" }
 }

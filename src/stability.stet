@@ -1,4 +1,5 @@
 // Works out the figures of one loading condition.
+import ./changes { Change, Loading }
 import ./hydrostatics { Centre, Length, Waterline, reaches }
 import ./moments { Item }
 import ./tanks { Filling }
@@ -54,6 +55,16 @@ pub data Figures {
   free_surface_moment: FreeSurfaceMoment,
   free_surface_correction: Correction,
   gaps: List<Gap>,
+  loading: Loading,
+  comparison: Comparison? = none,  // with the user's plan, if there is one
+}
+
+// Each length is the plan's figure less the condition's, and is none if either lacks it.
+pub data Comparison {
+  draft_fwd: Metres?,
+  draft_aft: Metres?,
+  gm_corrected: Metres?,
+  changes: List<Change>,
 }
 
 pub fn Figures.gm_solid(self) -> Metres? { (try @km) - (try @kg_solid) }
@@ -204,6 +215,11 @@ pub fn work_out(ship: Ship, condition: Condition) -> Figures fails TooLarge {
     free_surface_moment: moment,
     free_surface_correction: Metres.units((moment.units * 1000).ceil_div(total.displacement.units)),
     gaps: find_gaps(items, is_in_table: row is not none),
+    loading: Loading {
+      cargo_items: weight_of(condition.items, :cargo),
+      other_items: weight_of(condition.items, :other),
+      fillings: condition.fillings,
+    },
   }
 }
 

@@ -1,0 +1,22 @@
+// Compares conditions with the user's plan.
+import ./changes
+import ./stability { Comparison, Figures }
+import ./tanks { Tank }
+import ./units { Metres }
+
+// The plan is compared with itself too, so that a search can test it as it does a condition.
+pub fn compare_all(edit conditions: List<Figures>, edit plan: Figures, tanks: [Tank]) {
+  for edit figures in conditions { figures.comparison = compare(figures, plan, tanks) }
+  plan.comparison = compare(plan, plan, tanks)
+}
+
+fn compare(figures: Figures, plan: Figures, tanks: [Tank]) -> Comparison {
+  Comparison {
+    draft_fwd: difference(plan.waterline?.forward, figures.waterline?.forward),
+    draft_aft: difference(plan.waterline?.aft, figures.waterline?.aft),
+    gm_corrected: difference(plan.gm_corrected(), figures.gm_corrected()),
+    changes: changes.between(figures.loading, plan.loading, tanks),
+  }
+}
+
+fn difference(planned: Metres?, own: Metres?) -> Metres? { (try planned) - (try own) }
