@@ -11,11 +11,13 @@ pub fn compare_all(edit conditions: List<Figures>, edit plan: Figures, tanks: [T
 }
 
 fn compare(figures: Figures, plan: Figures, tanks: [Tank]) -> Comparison {
+  needed = changes.between(figures.loading, plan.loading, tanks)
   Comparison {
     draft_fwd: difference(plan.waterline?.forward, figures.waterline?.forward),
     draft_aft: difference(plan.waterline?.aft, figures.waterline?.aft),
     gm_corrected: difference(plan.gm_corrected(), figures.gm_corrected()),
-    changes: changes.between(figures.loading, plan.loading, tanks),
+    tonnes_apart: needed.sum(change => change.weight.abs()),
+    changes: needed,
   }
 }
 

@@ -24,6 +24,8 @@ pub type Field =
   | free_surface_moment
   | free_surface_correction
   | slack_tanks
+  | distance
+  | tonnes_apart
 
 // A booklet names a field by the same words as a search.
 pub Field is Shown, FromText {
@@ -68,6 +70,7 @@ pub fn named(word: Str) -> Field fails Mistake {
 }
 
 pub fn Field.is_text(self) -> Bool { self is :name }
+pub fn Field.needs_plan(self) -> Bool { self is :distance | :tonnes_apart }
 
 pub type Reading = text(Text) | length(Metres) | weight(Tonnes) | moment(TonneMetres) | count(Int)
 
@@ -124,6 +127,8 @@ pub fn Field.read(self, figures: Figures) -> Reading? {
     :free_surface_moment => :moment(figures.free_surface_moment)
     :free_surface_correction => :length(figures.free_surface_correction)
     :slack_tanks => :count(figures.slack_tanks.size)
+    :distance => :length(try (try figures.comparison).distance())
+    :tonnes_apart => :weight(try figures.comparison?.tonnes_apart)
   }
 }
 
@@ -137,6 +142,7 @@ pub spec fn Field.is_given(self, items: [Item], is_in_table: Bool) -> Bool {
     :gm_corrected => is_in_table and has_every_vcg(items)
     :name | :displacement | :deadweight | :cargo | :ballast | :fuel => true
     :free_surface_moment | :free_surface_correction | :slack_tanks => true
+    :distance | :tonnes_apart => false  // They need a plan too.
   }
 }
 

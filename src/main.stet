@@ -4,7 +4,7 @@ import io
 import system
 import ./booklet { Booklet }
 import ./comparison
-import ./fields { Mistake }
+import ./fields { Field, Mistake }
 import ./order
 import ./query
 import ./report
@@ -24,15 +24,26 @@ Options is cli.Cli {
 }
 
 fn answer(take contents: Booklet, plan: Figures?, options: Options) -> Text {
-  keys = order.parse(options.sort?.text() else "") catch e {
+  usual_order = if plan is none { "" } else { "distance,tonnes_apart" }
+  keys = order.parse(options.sort?.text() else usual_order) catch e {
     fail Mistake { message: "--sort: {e.message}" }
   }
 
+  if plan is none { refuse_plan_fields(keys.map(key => key.field)) }
   order.sort(edit contents.conditions, keys)
 
   text = options.search else return report.listing(contents, plan, keys)
   asked = query.parse(text, contents.limits)
+  if plan is none { refuse_plan_fields(asked.asked) }
   report.findings(contents, plan, asked, search.run(asked, contents.conditions), keys)
+}
+
+fn refuse_plan_fields(used: [Field]) fails Mistake {
+  if used.first_where(field => field.needs_plan()) is some(field) {
+    fail Mistake {
+      message: "{field.name} compares each condition with a plan: give one with --plan",
+    }
+  }
 }
 
 fn complain(exit_code: u8, message: Str) -> u8 {

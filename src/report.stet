@@ -38,7 +38,7 @@ pub fn listing(booklet: Booklet, plan: Figures?, keys: [SortKey]) -> Text {
     if not entries.is_empty() { text.add("\nCONDITIONS") }
   }
 
-  text + section(entries, columns_for(keys))
+  text + section(entries, columns_for(plan, keys))
 }
 
 pub fn findings(
@@ -61,7 +61,7 @@ pub fn findings(
     text.add(plan_section(judged(figures, asked, asked.verdict(figures))))
   }
 
-  columns = columns_for(keys)
+  columns = columns_for(plan, keys)
   if not matches.is_empty() { text.add("\nMATCHES{section(matches, columns)}") }
   if not undecided.is_empty() { text.add("\nUNDECIDED{section(undecided, columns)}") }
   text
@@ -89,8 +89,9 @@ fn plan_section(entry: Entry) -> Text {
 }
 
 // A field that the rows are sorted by gets a column too.
-fn columns_for(keys: [SortKey]) -> List<Column> {
+fn columns_for(plan: Figures?, keys: [SortKey]) -> List<Column> {
   var columns = copy usual_columns
+  if plan is not none { columns.extend([:field(:distance), :field(:tonnes_apart)]) }
   for key in keys { columns.push_unique(:field(key.field)) }
   columns
 }

@@ -65,6 +65,11 @@ pub data Comparison {
   draft_aft: Metres?,
   gm_corrected: Metres?,
   changes: List<Change>,
+  tonnes_apart: Tonnes,
+}
+
+pub fn Comparison.distance(self) -> Metres? {
+  (try @draft_fwd).abs() + (try @draft_aft).abs() + (try @gm_corrected).abs()
 }
 
 pub fn Figures.gm_solid(self) -> Metres? { (try @km) - (try @kg_solid) }
