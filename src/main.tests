@@ -1,9 +1,9 @@
 // These tests run the real main on a simulated machine.
 import server/scenarios { CommandResult, run_command, start_command, write_file }
-import ./plans { Plan }
-import ./reports { Order }
+import ./plans { ConditionPlan, Plan }
+import ./reports { Mine, Order }
 import ./searches { Cells, Search }
-import ./units { Metres }
+import ./units { Metres, Tonnes }
 
 const coaster: [u8] = embed "../examples/coaster.json"
 const listing: [u8] = embed "../test/listing.out"
@@ -663,7 +663,7 @@ fn report_lines(arguments: Str) -> List<Text> {
 test "every line of a listing is the model's" (plan: Plan, asked_order: Order) with scenarios {
   with_booklet(() => {
     rows = listed_cells(plan)
-    expect report_lines(asked_order.option()) == reports.listing(plan, rows, asked_order)
+    expect report_lines(asked_order.option(rows[0])) == reports.listing(plan, rows, asked_order)
   })
 }
 
@@ -675,7 +675,69 @@ test "every line of a search's report is the model's" (
   with_booklet(() => {
     rows = listed_cells(plan)
     typed = asked.outcome(rows[0], rows).typed
-    expect report_lines("'{typed}' {asked_order.option()}")
+    expect report_lines("'{typed}' {asked_order.option(rows[0])}")
       == reports.findings(plan, rows, asked, asked_order)
+  })
+}
+
+// Saves the booklet and the user's plan, which is a copy of the first condition if none was drawn.
+// The model starts from what's printed with no --plan, both for the conditions and for the plan,
+// which is listed as a condition of another booklet. So --plan can't change a figure unseen.
+fn save_with_plan(plan: Plan, drawn: ConditionPlan?) -> (Mine, List<Cells>) {
+  var with_mine = plan
+  if drawn is some(condition) { with_mine.conditions[0] = condition }
+  write_file("mine.json", with_mine.condition_json(0))
+  mine = Mine { booklet: with_mine, row: listed_cells(with_mine)[0] }
+  rows = listed_cells(plan)
+  (mine, List.filled_by(rows.size, at => mine.compared(plan, at, rows[at])))
+}
+
+test "every line of a listing with a plan is the model's" (
+  plan: Plan,
+  drawn: ConditionPlan?,
+  asked_order: Order,
+) with scenarios {
+  with_booklet(() => {
+    (mine, rows) = save_with_plan(plan, drawn)
+    expect report_lines("--plan mine.json {asked_order.option(rows[0])}")
+      == reports.listing(plan, rows, asked_order, mine)
+  })
+}
+
+test "every line of a search's report with a plan is the model's" (
+  plan: Plan,
+  drawn: ConditionPlan?,
+  asked: Search,
+  asked_order: Order,
+) with scenarios {
+  with_booklet(() => {
+    (mine, rows) = save_with_plan(plan, drawn)
+    typed = asked.outcome(rows[0], rows).typed
+    expect report_lines("'{typed}' --plan mine.json {asked_order.option(rows[0])}")
+      == reports.findings(plan, rows, asked, asked_order, mine)
+  })
+}
+
+fn tonnes(text: Str) -> Tonnes { Tonnes.read(text) else panic("{text} isn't a weight") }
+
+test "a change line adds up to the difference in the printed displacements" (
+  plan: Plan,
+  drawn: ConditionPlan,
+) with scenarios {
+  with_booklet(() => {
+    _ = save_with_plan(plan, drawn)
+    lines = report_lines("--plan mine.json")
+    displacements = lines
+      .filter(line => line.contains(" | ") and not line.starts_with("name"))
+      .map(line => tonnes(line.split_text(" | ").list()[1]))
+    changes = lines.filter(line => line.starts_with("  change:"))
+    expect displacements.size == 5 and changes.size == 4
+
+    for at, line in changes {
+      words = line.words().map(word => word.trim_prefix("("))
+      weights =
+        words.filter(word => word[0] is '+' | '-').map(word => tonnes(word.trim_prefix("+")))
+      expect weights.sum(weight => weight) == displacements[0] - displacements[1 + at]
+    }
   })
 }

@@ -1,5 +1,6 @@
 // Generated booklets, and a model of their figures. It's written from the spec and the textbook
-// formulas, in floats, and calls nothing of the program's.
+// formulas, in floats, and calls nothing of the program's. A Plan here is the recipe for a whole
+// booklet. The plan that a user gives with --plan is a Mine, in reports.tests.
 
 type Tenths = Int where 0 <= it <= 100
 type Amount = Int where 0 <= it <= 2000
@@ -47,7 +48,7 @@ pub table Stage   | text: Str {
   departure       | "Departure"
 }
 
-data ConditionPlan {
+pub data ConditionPlan {
   stage: Stage,
   items: [ItemPlan?; 3],
   fills: [FillPlan; 3],
@@ -161,6 +162,8 @@ fn ConditionPlan.json(self, name: Str) -> Text {
   object(["'name': '{name}', 'items': [{items.join(", ")}], 'tanks': [{fills.join(", ")}]"])
 }
 
+pub fn Plan.condition_json(self, at: Size) -> Text { @conditions[at].json(@name(at)) }
+
 pub fn Plan.json(self) -> Text {
   rows = @hydrostatics().map(row => object([
     "'displacement': {row[0]}, 'draft': {row[1]}, 'km': {row[2]}",
@@ -171,7 +174,7 @@ pub fn Plan.json(self) -> Text {
     "'name': 'M', 'lbp': 100, 'lightship': {lightship}, 'hydrostatics': [{rows.join(", ")}]",
   ])
   tanks = List.filled_by(3, at => @tanks[at].json("T{at}"))
-  conditions = List.filled_by(4, at => @conditions[at].json(@name(at)))
+  conditions = List.filled_by(4, at => @condition_json(at))
   limits = Limits.all.map(range => object([
     "'field': '{range.field}', 'name': '{range.label}'",
     "'min': {F64(range.min) / 1000}, 'max': {F64(range.max) / 1000}",
@@ -309,4 +312,29 @@ pub fn Plan.gaps(self, at: Size) -> List<Text> {
   }
 
   gaps
+}
+
+// What a plan is compared by. Only a tank has a percent.
+pub data Part { name: Text, percent: F64?, kilograms: Int }
+
+// Returns the two totals of the items, and then every tank, listed or not.
+pub fn Plan.parts(self, at: Size) -> List<Part> {
+  ConditionPlan { items, fills, .. } = @conditions[at]
+  var parts = List<Part>()
+  for kind in [Kind.cargo, :other] {
+    tonnes =
+      items.filter_map(item => item).filter(item => item.kind == kind).sum(item => item.weight)
+    parts.push(Part { name: "{kind.name} items", percent: none, kilograms: 1000 * tonnes })
+  }
+
+  for number, tank in @tanks {
+    parts.push(Part {
+      name: "T{number}",
+      percent: F64(fills[number].fill.hundredths()) / 100,
+      kilograms: (1000 * tank.contents(fills[number]).weight).round().to_int()
+        else panic("it's small"),
+    })
+  }
+
+  parts
 }

@@ -23,16 +23,27 @@ pub type Figure =
   | free_surface_moment
   | free_surface_correction
   | slack_tanks
+  | distance
+  | tonnes_apart
+
+type OwnFigure = Figure where it is not :distance | :tonnes_apart
+type ComparedFigure = Figure where it is :distance | :tonnes_apart
 
 // Returns the figure in thousandths.
 pub fn Figure.in_row(self, row: Cells) -> Int? {
   ((try row[@name].to_float()) * 1000).round().to_int()
 }
 
-pub data Word { figure: Figure, is_short: Bool, is_in_capitals: Bool }
+pub data Word { own: OwnFigure, with_plan: ComparedFigure?, is_short: Bool, is_in_capitals: Bool }
 
-pub fn Word.typed(self) -> Text {
-  word = if @is_short { @figure.name.trim_suffix("_corrected") } else { @figure.name }
+// A word stands for distance or tonnes_apart only if there's a plan, so that no search is refused.
+pub fn Word.figure(self, row: Cells) -> Figure {
+  if row.has("distance") and @with_plan is some(compared) { compared } else { @own }
+}
+
+pub fn Word.typed(self, row: Cells) -> Text {
+  name = @figure(row).name
+  word = if @is_short { name.trim_suffix("_corrected") } else { name }
   if @is_in_capitals { word.upper_ascii() } else { word }
 }
 
@@ -81,8 +92,9 @@ pub data Outcome { typed: Text, figures: List<Figure>, is_true: Bool, reasons: L
 data Side { typed: Text, figures: List<Figure> = [], shown: Text, value: Int }
 
 fn Word.side(self, row: Cells) -> Side {
-  shown = "{@figure.name} {row[@figure.name]}"
-  Side { typed: @typed(), figures: [@figure], shown, value: @figure.in_row(row) else 0 }
+  figure = @figure(row)
+  shown = "{figure.name} {row[figure.name]}"
+  Side { typed: @typed(row), figures: [figure], shown, value: figure.in_row(row) else 0 }
 }
 
 fn number_side(value: Int) -> Side { Side { typed: written(value), shown: written(value), value } }
@@ -156,23 +168,23 @@ fn NameTest.outcome(self, stage: Stage, name: Str) -> Outcome {
 pub fn Search.outcome(self, row: Cells, rows: [Cells]) -> Outcome {
   match self {
     :compare(word, relation, number) => {
-      compared(word.side(row), relation, number_side(number.thousandths(word.figure, rows)))
+      compared(word.side(row), relation, number_side(number.thousandths(word.figure(row), rows)))
     }
     :number_first(number, relation, word) => {
-      compared(number_side(number.thousandths(word.figure, rows)), relation, word.side(row))
+      compared(number_side(number.thousandths(word.figure(row), rows)), relation, word.side(row))
     }
     :two_fields(left, relation, right) => compared(left.side(row), relation, right.side(row))
     :between(word, first, second, is_negated) => {
-      ends = [first, second].map(number => number.thousandths(word.figure, rows)).sorted()
+      ends = [first, second].map(number => number.thousandths(word.figure(row), rows)).sorted()
       in_range(word.side(row), ends[0], ends[1], ends.map(written).join(" and "), is_negated)
     }
     :within_limits(limits, is_negated) => {
       figure = Figure.from_name(limits.field) else panic("limits are for a figure")
-      side = Word { figure, is_short: true, is_in_capitals: false }.side(row)
+      side = Word { own: figure, with_plan: none, is_short: true, is_in_capitals: false }.side(row)
       in_range(side, limits.min, limits.max, "{limits.label} limits", is_negated)
     }
     :one_of(word, first, second, is_negated) => {
-      values = [first, second].map(number => number.thousandths(word.figure, rows))
+      values = [first, second].map(number => number.thousandths(word.figure(row), rows))
       in_list(word.side(row), values, is_negated)
     }
     :named(name_test, stage) => name_test.outcome(stage, row["name"])
