@@ -2,6 +2,7 @@
 // The user's own plan is read in the same way, as one more condition.
 import json { Json }
 import scan
+import ./changes { fit }
 import ./fields { Field }
 import ./hydrostatics { Centre, Length, reaches }
 import ./ranges { Limits }
@@ -16,6 +17,7 @@ pub type Booklet {
   pub conditions: List<Figures>,
 }
   claim @ship.is_measured_from_aft()
+  claim @tanks.all_distinct(tank => tank.name)
 
 pub data Invalid { message: Text }
 
@@ -34,9 +36,17 @@ data FillingEntry { tank: Name, percent: Percent, density: Density? }
 
 ConditionEntry is Json
 
-pub fn read(source: [u8]) -> Booklet fails Invalid { work_out_all(decode<File>(source)) }
+pub fn read(source: [u8]) -> Booklet fails Invalid {
+  claim if succeeds {
+    every figures in result.conditions { fit(figures.loading.fillings, result.tanks) }
+  }
+
+  work_out_all(decode<File>(source))
+}
 
 pub fn Booklet.read_plan(self, source: [u8]) -> Figures fails Invalid {
+  claim if succeeds { fit(result.loading.fillings, @tanks) }
+
   work_out_entry(@ship, decode<ConditionEntry>(source), by_name(@tanks))
 }
 
@@ -51,6 +61,11 @@ fn work_out_all(file: File) -> Booklet fails Invalid {
     result.conditions.size == file.conditions.size and every at, entry in file.conditions {
       is_faithful(result.conditions[at], file.ship, entry)
     }
+  }
+
+  // Each filling is in a different one of the booklet's tanks.
+  claim if succeeds {
+    every figures in result.conditions { fit(figures.loading.fillings, result.tanks) }
   }
 
   // A booklet that's measured from midships is refused, even if it has no conditions.
@@ -107,8 +122,14 @@ fn work_out_entry(
   tanks_by_name: Map<Name, Frozen<Tank>>,
 ) -> Figures {
   proved require ship.is_measured_from_aft()
+  proved require every name, tank in tanks_by_name { tank.name == name }
 
   claim if succeeds { is_faithful(result, ship, entry) }
+
+  claim if succeeds {
+    result.loading.fillings.all_distinct(filling => filling.tank.name)
+      and every filling in result.loading.fillings { tanks_by_name.has(filling.tank.name) }
+  }
 
   // Each tank that's listed as neither empty nor pressed full is slack.
   claim if succeeds {
@@ -140,6 +161,8 @@ fn resolve(entry: ConditionEntry, tanks_by_name: Map<Name, Frozen<Tank>>) -> Con
           and filling.density == (listed.density else filling.tank.density)
       }
   }
+
+  claim if succeeds { entry.tanks.all_distinct(listed => listed.tank) }
 
   place = "condition \"{entry.name}\""
   refuse_repeats("{place} has two fillings for the tank", entry.tanks.map(filling => filling.tank))
@@ -173,6 +196,8 @@ fn refuse_misplaced(place: Str, centre: Centre, lbp: Length) {
 }
 
 fn refuse_repeats(problem: Str, names: [Text]) {
+  claim if succeeds { names.all_distinct(name => name) }
+
   var seen = Set<Text>()
   for name in names {
     if seen.has(name) { fail Invalid { message: "{problem} named \"{name}\"" } }

@@ -162,6 +162,15 @@ pub fn work_out(ship: Ship, condition: Condition) -> Figures fails TooLarge {
       and result.fuel.units == kilograms_of(weights, :fuel)
   }
 
+  // What's compared with a plan is everything on board but the lightship.
+  claim if succeeds {
+    identical(result.loading.fillings, condition.fillings)
+      and result.loading.cargo_items.units == kilograms_of(condition.items, :cargo)
+      and result.loading.other_items.units == kilograms_of(condition.items, :other)
+      and ship.lightship.weight.units + result.loading.kilograms()
+        == all_weights(ship, condition).sum(item => item.weight.units)
+  }
+
   // The slack tanks are all those that are neither empty nor pressed full, in the booklet's order.
   claim if succeeds {
     identical(
@@ -243,6 +252,12 @@ fn all_weights(ship: Ship, condition: Condition) -> List<Item> {
       and held.vcg == filling.centre().0
       and held.lcg == filling.centre().1
   }
+
+  claim result.sum(item => item.weight.units)
+    == ship.lightship.weight.units
+      + kilograms_of(condition.items, :cargo)
+      + kilograms_of(condition.items, :other)
+      + condition.fillings.sum(filling => filling.weight().units)
 
   // The ballast and the fuel are just those in the tanks.
   claim kilograms_of(result, :ballast) == kilograms_in_tanks(condition.fillings, :ballast)
