@@ -47,7 +47,11 @@ pub fn read(source: [u8]) -> Booklet fails Invalid {
 pub fn Booklet.read_plan(self, source: [u8]) -> Figures fails Invalid {
   claim if succeeds { fit(result.loading.fillings, @tanks) }
 
-  work_out_entry(@ship, decode<ConditionEntry>(source), by_name(@tanks))
+  @work_out_plan(decode<ConditionEntry>(source))
+}
+
+fn Booklet.work_out_plan(self, entry: ConditionEntry) -> Figures fails Invalid {
+  work_out_entry(@ship, entry, by_name(@tanks))
 }
 
 // The reader is strict, so that a misspelled name is refused and isn't taken as left out.
@@ -60,6 +64,13 @@ fn work_out_all(file: File) -> Booklet fails Invalid {
   claim if succeeds {
     result.conditions.size == file.conditions.size and every at, entry in file.conditions {
       is_faithful(result.conditions[at], file.ship, entry)
+    }
+  }
+
+  // A plan that's written as one of the conditions gets just that condition's figures.
+  claim if succeeds {
+    every at, entry in file.conditions {
+      identical(result.work_out_plan(entry), result.conditions[at])
     }
   }
 

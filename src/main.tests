@@ -741,3 +741,23 @@ test "a change line adds up to the difference in the printed displacements" (
     }
   })
 }
+
+test "a plan doesn't change what a search of the old fields says of any condition" (
+  plan: Plan,
+  drawn: ConditionPlan,
+  asked: Search,
+) with scenarios {
+  with_booklet(() => {
+    _ = save_with_plan(plan, drawn)
+    rows = listed_cells(plan)
+    arguments = "'{asked.outcome(rows[0], rows).typed}' --sort name"
+    with_plan = report_lines("{arguments} --plan mine.json")
+
+    // This takes out the plan's own table, its two lines and its two columns.
+    end_of_plan = 3 + (with_plan[3..].find_where(line => line == "") else with_plan.size - 3)
+    rest = (with_plan[..2] + with_plan[end_of_plan..])
+      .filter(line => not line.starts_with("  plan:") and not line.starts_with("  change:"))
+      .map(line => line.split_text(" | ").list().first_items(8).join(" | "))
+    expect rest == report_lines(arguments)
+  })
+}
