@@ -37,3 +37,16 @@ awk 'BEGIN {
 "$PROGRAM" large.json 'gm >= 1 and trim between 0 and 0' --sort -displacement > out
 test "$(head -n 1 out)" = 'Large: 800 matches and 0 undecided, of 2,000 conditions'
 test "$(grep '^C' out | sed -n '1p;$p' | cut -d ' ' -f 1 | tr '\n' ' ')" = 'C1999 C1200 '
+
+# The plan has condition 1000's cargo and displacement, and differs from all of them in every tank.
+awk 'BEGIN {
+  printf "{\"name\": \"Mine\", \"items\": [{\"name\": \"I\", \"kind\": \"cargo\", \"weight\": 25000,"
+  printf " \"vcg\": 10, \"lcg\": 100}], \"tanks\": ["
+  for (tank = 49; tank >= 0; tank--)
+    printf "{\"tank\": \"T%d\", \"percent\": %d}%s", tank, (tank % 2 ? 40 : 60), (tank ? "," : "")
+  print "]}"
+}' > plan.json
+
+"$PROGRAM" large.json --plan plan.json > out
+test "$(grep '^C[0-9]' out | head -n 1 | awk '{ print $1, $9, $10 }')" = 'C1000 0.000 2000.000'
+test "$(grep -c '^  change: .*T0 50% to 60% (+40 t), T1 .* T49 50% to 40% (-40 t)$' out)" = 2000

@@ -26,6 +26,10 @@ diff "$here/listing.out" out
 expect_exit 0 "$PROGRAM" "$booklet" 'gm_corrected >= 0.35 and trim between aft limits'
 diff "$here/findings.out" out
 
+expect_exit 0 "$PROGRAM" "$booklet" 'gm >= 0.7 and tonnes_apart < 1000' \
+  --plan "$here/../examples/plan.json"
+diff "$here/plan.out" out
+
 expect_exit 1 "$PROGRAM" missing
 expect_text err 'no such file or folder'
 
