@@ -74,7 +74,8 @@ fn work_out_all(file: File) -> Booklet fails Invalid {
     }
   }
 
-  // Each filling is in a different one of the booklet's tanks.
+  // The tanks keep the booklet's order, and each filling is in a different one of them.
+  claim if succeeds { identical(result.tanks, file.tanks) }
   claim if succeeds {
     every figures in result.conditions { fit(figures.loading.fillings, result.tanks) }
   }
