@@ -1,7 +1,11 @@
 # Notes
 
 ## Open questions about the spec
-None.
+- Should a tank that's a few kilograms from full or from empty stay slack? The ticket "Give a tank's
+  contents in tonnes" rounds 89.999 t of a full 90 t to 100%, and 0.001 t to 0%. That would drop the
+  tank's free surface and overstate GM, against rule 1. So rule 1 is kept: those two are taken as
+  99.99% and 0.01%, and are slack. To say that a tank is pressed full, give its full weight or
+  `"percent": 100`.
 
 ## Rules that must always hold
 1. Every slack tank costs me its largest free-surface moment, however little or much is in it.
@@ -21,10 +25,20 @@ None.
     the booklet.
 11. Giving a plan never changes a condition's own figures, or whether it matches a search of the old
     fields, which are all but `distance` and `tonnes_apart`.
+12. A tank that's given by weight adds exactly that weight to the displacement.
+13. No tank is ever taken to hold more than its full weight.
+14. A booklet and a plan that give only percents have just the report that they had before a filling
+    could have a `weight`.
 
 ## Other rules
 - A tank that a condition doesn't list is empty.
 - Only 100% is pressed full, and only 0% is empty. So a tank at 98% is slack.
+- A tank's full weight is what it holds at 100%, to the kilogram, at the filling's density.
+- A filling's `weight` stands for its share of the full weight, to the nearest 0.01%, with a half
+  going to the even digit. But only a weight of 0 is 0%, and only the full weight is 100%.
+  Everything but the weight goes by that percent. If the full weight is itself 0 kg, a weight of 0 is 0%.
+- A filling is refused if it has both `percent` and `weight`, neither, or more than its full weight.
+  One that's `null` counts as left out, as a `density` does.
 - A tank's table that stops short of 100%, or has no inertia, refuses the booklet, since it could
   hide the largest free surface.
 - A negative draft at either end is printed and searched as it's worked out, as booklets do for a
@@ -66,7 +80,8 @@ None.
 - A booklet may have limits for `distance` or `tonnes_apart`, and still opens without a plan.
 - Cargo in a tank is compared as that tank, and isn't among the cargo items.
 - A tank's density is compared only through its weight. So a tank with the same percent and weight
-  isn't a change, and one whose percent alone differs is a change of `+0 t`.
+  isn't a change, and one whose percent alone differs is a change of `+0 t`. One whose weight
+  alone differs is a change too, as in `33.33% to 33.33% (+0.003 t)`.
 - If the plan lacks a draft at the ends or its GM, every `distance` is missing, its own too. The
   usual order is then by `tonnes_apart`.
 - With a plan, an empty `--sort ''` keeps the booklet's order.
