@@ -29,7 +29,7 @@ pub fn ballast(percent: Percent) -> Filling {
     ],
   }
 
-  Filling { tank: Frozen.of(tank), percent, density: 1 }
+  Filling.by_percent(Frozen.of(tank), percent, density: 1)
 }
 
 pub fn cargo(weight: Weight, vcg: Height? = 8, lcg: Position? = 50) -> Item {

@@ -182,7 +182,7 @@ fn resolve(entry: ConditionEntry, tanks_by_name: Map<Name, Frozen<Tank>>) -> Con
   fillings = entry.tanks.map(filling => {
     tank = tanks_by_name.get(filling.tank)
       else fail Invalid { message: "{place}: there's no tank named \"{filling.tank}\"" }
-    Filling { tank, percent: filling.percent, density: filling.density else tank.density }
+    Filling.by_percent(tank, filling.percent, filling.density else tank.density)
   })
 
   Condition { name: entry.name, items: entry.items, fillings }

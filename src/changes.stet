@@ -6,7 +6,7 @@ import ./units { Name, Tonnes }
 pub data Loading { cargo_items: Tonnes, other_items: Tonnes, fillings: List<Filling> }
 
 pub spec fn Loading.kilograms(self) -> Int {
-  @cargo_items.units + @other_items.units + @fillings.sum(filling => filling.weight().units)
+  @cargo_items.units + @other_items.units + @fillings.sum(filling => filling.weight.units)
 }
 
 // True if each filling is for a tank of its own, and that's one of these.
@@ -22,7 +22,7 @@ pub spec fn fit(fillings: [Filling], tanks: [Tank]) -> Bool {
 spec fn held(fillings: [Filling], name: Name) -> Contents {
   at = fillings.find_where(filling => filling.tank.name == name)
     else return Contents { percent: 0, weight: 0 }
-  Contents { percent: fillings[at].percent, weight: fillings[at].weight() }
+  Contents { percent: fillings[at].percent, weight: fillings[at].weight }
 }
 
 spec fn refilling(start: [Filling], end: [Filling], name: Name) -> Change {
@@ -66,7 +66,7 @@ fn in_tanks(start: [Filling], end: [Filling], tanks: [Tank]) -> List<Change> {
 
   claim result == refillings(start, end, tanks)
   claim result.sum(change => change.weight.units)
-    == end.sum(filling => filling.weight().units) - start.sum(filling => filling.weight().units)
+    == end.sum(filling => filling.weight.units) - start.sum(filling => filling.weight.units)
 
   proof tanks_hold_it_all(start, tanks)
   proof tanks_hold_it_all(end, tanks)
@@ -103,7 +103,7 @@ fn contents_by_name(fillings: [Filling]) -> Map<Name, Contents> {
   claim every name: Name { (result.get(name) else empty) == held(fillings, name) }
 
   Map.of(fillings, filling => {
-    (filling.tank.name, Contents { percent: filling.percent, weight: filling.weight() })
+    (filling.tank.name, Contents { percent: filling.percent, weight: filling.weight })
   })
 }
 
@@ -112,7 +112,7 @@ proof fn tanks_hold_it_all(fillings: [Filling], tanks: [Tank]) {
   require fit(fillings, tanks)
 
   claim tanks.sum(tank => held(fillings, tank.name).weight.units)
-    == fillings.sum(filling => filling.weight().units)
+    == fillings.sum(filling => filling.weight.units)
 
   last = fillings.last() else return
   others = fillings[..fillings.size - 1]

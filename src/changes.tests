@@ -2,7 +2,7 @@ import ./barge { ballast }
 import ./tanks { Density }
 
 fn filled(name: Name, percent: Percent, density: Density = 1) -> Filling {
-  Filling { tank: Frozen.of(Tank { ..ballast(0).tank.value, name }), percent, density }
+  Filling.by_percent(Frozen.of(Tank { ..ballast(0).tank.value, name }), percent, density)
 }
 
 // The tanks hold 1000 m³ each, and the booklet defines them in the order B, C, A.

@@ -118,7 +118,7 @@ spec fn kilograms_of(items: [Item], kind: Kind) -> Int {
 }
 
 spec fn kilograms_in_tanks(fillings: [Filling], kind: Kind) -> Int {
-  fillings.sum(filling => if filling.tank.kind == kind { filling.weight().units } else { 0 })
+  fillings.sum(filling => if filling.tank.kind == kind { filling.weight.units } else { 0 })
 }
 
 pub fn work_out(ship: Ship, condition: Condition) -> Figures fails TooLarge {
@@ -248,7 +248,7 @@ fn all_weights(ship: Ship, condition: Condition) -> List<Item> {
   claim every at, filling in condition.fillings {
     held = result[1 + condition.items.size + at]
     held.kind == filling.tank.kind
-      and held.weight == filling.weight()
+      and held.weight == filling.weight
       and held.vcg == filling.centre().0
       and held.lcg == filling.centre().1
   }
@@ -257,7 +257,7 @@ fn all_weights(ship: Ship, condition: Condition) -> List<Item> {
     == ship.lightship.weight.units
       + kilograms_of(condition.items, :cargo)
       + kilograms_of(condition.items, :other)
-      + condition.fillings.sum(filling => filling.weight().units)
+      + condition.fillings.sum(filling => filling.weight.units)
 
   // The ballast and the fuel are just those in the tanks.
   claim kilograms_of(result, :ballast) == kilograms_in_tanks(condition.fillings, :ballast)
@@ -270,7 +270,7 @@ fn all_weights(ship: Ship, condition: Condition) -> List<Item> {
 
 fn contents(filling: Filling) -> Item {
   (vcg, lcg) = filling.centre()
-  Item { name: filling.tank.name, kind: filling.tank.kind, weight: filling.weight(), vcg, lcg }
+  Item { name: filling.tank.name, kind: filling.tank.kind, weight: filling.weight, vcg, lcg }
 }
 
 fn weight_of(items: [Item], kind: Kind) -> Tonnes {

@@ -62,7 +62,7 @@ test "totals beyond any ship's are refused" {
 
   var tank = copy ballast(50).tank.value
   tank.levels[1].inertia = 100_000_000
-  wide = Filling { tank: Frozen.of(tank), percent: 1, density: 5 }
+  wide = Filling.by_percent(Frozen.of(tank), percent: 1, density: 5)
   expect loaded(cargo(0), List.filled(20, wide)).free_surface_moment == 10_000_000_000
   expect loaded(cargo(0), List.filled(21, wide)) fails TooLarge.free_surface
 }

@@ -30,27 +30,50 @@ fn covers_all_fillings(levels: [Level]) -> Bool {
 
 pub data Tank { name: Name, kind: Kind, capacity: Capacity, density: Density, levels: Levels }
 
-// A tank as it's filled in one loading condition.
-pub data Filling { tank: Frozen<Tank>, percent: Percent, density: Density }
-
-pub fn Filling.is_slack(self) -> Bool { 0 < @percent < 100 }
-
-pub fn Filling.weight(self) -> Weight {
+fn Tank.weight_at(self, percent: Percent, density: Density) -> Weight {
   // It's the volume times the density, to the nearest kilogram.
   claim is_nearest(
     result.units,
-    1000 * @tank.capacity.units * @percent.units * @density.units,
+    1000 * @capacity.units * percent.units * density.units,
     1000 * 100 * 100 * 10_000,
   )
 
   // The product has 3 + 2 + 4 decimal places and is a percentage, and a weight has 3 places.
-  kilograms = (@tank.capacity.units * @percent.units).mul_div(
-    @density.units,
-    100_000_000,
-    :half_even,
-  ) else panic("a tank's weight fits in an Int")
+  kilograms = (@capacity.units * percent.units).mul_div(density.units, 100_000_000, :half_even)
+    else panic("a tank's weight fits in an Int")
   Tonnes.units(kilograms)
 }
+
+pub fn Tank.full_weight(self, density: Density) -> Weight {
+  // It's the whole capacity times the density, to the nearest kilogram.
+  claim is_nearest(result.units, @capacity.units * density.units, 10_000)
+
+  @weight_at(100, density)
+}
+
+// A tank as it's filled in one loading condition.
+pub type Filling {
+  pub readonly tank: Frozen<Tank>,
+  pub readonly percent: Percent,
+  pub readonly weight: Weight,
+  pub readonly density: Density,
+}
+  // No tank is ever taken to hold more than its full weight.
+  claim @weight <= @tank.full_weight(@density)
+
+pub fn Filling.by_percent(take tank: Frozen<Tank>, percent: Percent, density: Density) -> Filling {
+  // Its weight is the volume times the density, to the nearest kilogram.
+  claim is_nearest(
+    result.weight.units,
+    1000 * result.tank.capacity.units * percent.units * density.units,
+    1000 * 100 * 100 * 10_000,
+  )
+
+  weight = tank.weight_at(percent, density)
+  Filling { tank, percent, weight, density }
+}
+
+pub fn Filling.is_slack(self) -> Bool { 0 < @percent < 100 }
 
 // Returns the contents' vcg and lcg. The vcg is rounded up, which is the safe side for GM.
 pub fn Filling.centre(self) -> (Height, Position) {

@@ -7,7 +7,7 @@ fn wing_tank(percent: Percent, density: Density = 1.025) -> Filling {
     Level { percent: 100, vcg: 2, lcg: 42, inertia: 50 },
   ]
   tank = Tank { name: "Wing", kind: :ballast, capacity: 200, density: 1.025, levels }
-  Filling { tank: Frozen.of(tank), percent, density }
+  Filling.by_percent(Frozen.of(tank), percent, density)
 }
 
 test "a slack tank counts its largest moment at any filling" {
@@ -23,8 +23,8 @@ test "an empty or pressed-full tank counts nothing, whatever its table says" {
 }
 
 test "the weight and the moment follow the density of what's in the tank" {
-  expect wing_tank(50).weight() == 102.5
-  expect wing_tank(50, density: 0.85).weight() == 85
+  expect wing_tank(50).weight == 102.5
+  expect wing_tank(50, density: 0.85).weight == 85
   expect wing_tank(50, density: 0.85).free_surface_moment() == 340
 }
 
