@@ -44,6 +44,11 @@ pub spec fn is_nearest(value: Int, numerator: Int, denominator: Int) -> Bool {
   -denominator <= 2 * (value * denominator - numerator) <= denominator
 }
 
+pub spec fn is_half_even(value: Int, numerator: Int, denominator: Int) -> Bool {
+  is_tie = 2 * (value * denominator - numerator).abs() == denominator
+  is_nearest(value, numerator, denominator) and (not is_tie or value % 2 == 0)
+}
+
 pub spec fn is_rounded_down(value: Int, numerator: Int, denominator: Int) -> Bool {
   value * denominator <= numerator < (value + 1) * denominator
 }

@@ -1,5 +1,5 @@
 // Tanks, what their contents weigh, and the rule for free surfaces.
-import ./tables { is_nearest, is_rounded_up, on_line }
+import ./tables { is_half_even, is_nearest, is_rounded_up, on_line }
 import ./units { Height, Kind, Metres, Name, Position, TonneMetres, Tonnes, Weight }
 
 pub type Hundredths = Decimal(2)
@@ -61,6 +61,9 @@ pub type Filling {
   // No tank is ever taken to hold more than its full weight.
   claim @weight <= @tank.full_weight(@density)
 
+  // A tank that has both liquid and room in it is slack, however it was given.
+  claim if 0 < @weight < @tank.full_weight(@density) { 0 < @percent < 100 }
+
 pub fn Filling.by_percent(take tank: Frozen<Tank>, percent: Percent, density: Density) -> Filling {
   // Its weight is the volume times the density, to the nearest kilogram.
   claim is_nearest(
@@ -71,6 +74,34 @@ pub fn Filling.by_percent(take tank: Frozen<Tank>, percent: Percent, density: De
 
   weight = tank.weight_at(percent, density)
   Filling { tank, percent, weight, density }
+}
+
+// Returns none if that's more than the tank's full weight.
+pub fn Filling.by_weight(take tank: Frozen<Tank>, weight: Weight, density: Density) -> Filling? {
+  full = tank.full_weight(density)
+  if weight > full { return none }
+  Filling { tank, percent: share(weight, full), weight, density }
+}
+
+// Rounding never takes a share to 0% or 100%, where the tank would lose its free surface.
+fn share(weight: Weight, full: Weight) -> Percent {
+  proved require weight <= full
+
+  claim is_share(result, weight, full)
+
+  if weight == 0 { return 0 }
+  if weight == full { return 100 }
+  nearest = weight.units.mul_div(10_000, full.units, :half_even) else panic("it's under 100%")
+  Hundredths.units(nearest.clamp(1, 9999))
+}
+
+pub spec fn is_share(percent: Percent, weight: Weight, full: Weight) -> Bool {
+  scaled = weight.units * 10_000  // the exact share in hundredths, times `full`
+  if weight == 0 { return percent == 0 }
+  if weight == full { return percent == 100 }
+  if scaled < full.units { return percent == 0.01 }
+  if scaled > 9999 * full.units { return percent == 99.99 }
+  is_half_even(percent.units, scaled, full.units)
 }
 
 pub fn Filling.is_slack(self) -> Bool { 0 < @percent < 100 }
