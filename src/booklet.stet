@@ -7,7 +7,7 @@ import ./fields { Field }
 import ./hydrostatics { Centre, Length, reaches }
 import ./ranges { Limits }
 import ./stability { Condition, DryItem, Figures, Ship }
-import ./tanks { Density, Filling, Percent, Tank }
+import ./tanks { Density, Filling, GivenWeight, Percent, Tank }
 import ./units { Name }
 
 pub type Booklet {
@@ -32,7 +32,7 @@ File is Json
 
 // `tanks` has no default, so that a condition can't lose all its free surfaces by an oversight.
 data ConditionEntry { name: Name, items: List<DryItem>, tanks: List<FillingEntry> }
-data FillingEntry { tank: Name, percent: Percent, density: Density? }
+data FillingEntry { tank: Name, percent: Percent?, weight: GivenWeight?, density: Density? }
 
 ConditionEntry is Json
 
@@ -128,6 +128,13 @@ spec fn is_faithful(figures: Figures, ship: Ship, entry: ConditionEntry) -> Bool
   }
 }
 
+// This goes by what the user wrote, and not by the percent that a weight is rounded to.
+spec fn FillingEntry.is_slack(self, tanks_by_name: Map<Name, Frozen<Tank>>) -> Bool {
+  weight = @weight else return @percent != 0 and @percent != 100
+  tank = tanks_by_name.get(@tank) else return false
+  weight != 0 and weight != tank.full_weight(@density else tank.density)
+}
+
 fn work_out_entry(
   ship: Ship,
   entry: ConditionEntry,
@@ -145,8 +152,7 @@ fn work_out_entry(
 
   // Each tank that's listed as neither empty nor pressed full is slack.
   claim if succeeds {
-    result.slack_tanks.size
-      == entry.tanks.count(listed => listed.percent != 0 and listed.percent != 100)
+    result.slack_tanks.size == entry.tanks.count(listed => listed.is_slack(tanks_by_name))
   }
 
   stability.work_out(ship, resolve(entry, tanks_by_name)) catch stability.TooLarge(reason) {
@@ -168,9 +174,7 @@ fn resolve(entry: ConditionEntry, tanks_by_name: Map<Name, Frozen<Tank>>) -> Con
       and result.fillings.size == entry.tanks.size
       and every at, listed in entry.tanks {
         filling = result.fillings[at]
-        tanks_by_name.get(listed.tank) == filling.tank
-          and filling.percent == listed.percent
-          and filling.density == (listed.density else filling.tank.density)
+        tanks_by_name.get(listed.tank) == filling.tank and listed.describes(filling)
       }
   }
 
@@ -182,10 +186,45 @@ fn resolve(entry: ConditionEntry, tanks_by_name: Map<Name, Frozen<Tank>>) -> Con
   fillings = entry.tanks.map(filling => {
     tank = tanks_by_name.get(filling.tank)
       else fail Invalid { message: "{place}: there's no tank named \"{filling.tank}\"" }
-    Filling.by_percent(tank, filling.percent, filling.density else tank.density)
+    fill(tank, filling) catch e {
+      fail Invalid { message: "{place}: the tank \"{filling.tank}\" {e.message}" }
+    }
   })
 
   Condition { name: entry.name, items: entry.items, fillings }
+}
+
+fn fill(take tank: Frozen<Tank>, listed: FillingEntry) -> Filling fails Invalid {
+  claim if succeeds {
+    identical(result.tank, old tank) and listed.describes(result)
+  }
+
+  // It's refused just if it has both a percent and a weight, neither, or more than the tank holds.
+  claim succeeds == match (listed.percent, listed.weight) {
+    (some(_), none) => true
+    (none, some(weight)) => weight <= (old tank).full_weight(listed.density else (old tank).density)
+    else => false
+  }
+
+  density = listed.density else tank.density
+  match (listed.percent, listed.weight) {
+    (some(percent), none) => Filling.by_percent(tank, percent, density)
+    (none, some(weight)) => Filling.by_weight(tank, weight, density) else fail Invalid {
+      message: "can't hold {weight} t, since its full weight is {tank.full_weight(density)} t",
+    }
+    (some(_), some(_)) => fail Invalid { message: "needs a percent or a weight, but not both" }
+    (none, none) => fail Invalid { message: "needs a percent or a weight" }
+  }
+}
+
+spec fn FillingEntry.describes(self, filling: Filling) -> Bool {
+  filling.density == (@density else filling.tank.density) and match (@percent, @weight) {
+    (some(percent), none) =>
+      identical(filling, Filling.by_percent(filling.tank, percent, filling.density))
+    (none, some(weight)) => filling.weight == weight
+      and tanks.is_share(filling.percent, filling.weight, filling.tank.full_weight(filling.density))
+    else => false
+  }
 }
 
 // This isn't a `where` on Ship, since that couldn't say which row is wrong.

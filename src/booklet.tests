@@ -49,10 +49,34 @@ test "a mistake is reported with its place" {
 
 test "a filling is never guessed, or rounded to pressed full" {
   place = `line 15: "conditions[0].tanks[0].percent"`
-  expect refusal(`"percent": 25`, `"density": 1`) == "{place}: is needed"
+  expect refusal(`"percent": 25`, `"density": 1`)
+    == `condition "Loaded": the tank "Aft" needs a percent or a weight`
   expect refusal(`"percent": 25`, `"percent": 100.01`) == "{place}: must be 0 to 100"
   expect refusal(`"percent": 25`, `"percent": 99.999`)
     == "{place}: must have at most 2 digits after the point"
+}
+
+test "a filling's weight is read as an item's is" {
+  (typed, problem) = each(
+    ("-0.001", "must be 0 to 5000000"),
+    ("999.9999", "must have at most 3 digits after the point"),
+  )
+  expect refusal("2750", typed) == `line 14: "conditions[0].items[0].weight": ` + problem
+  expect refusal(`"percent": 25`, "\"weight\": {typed}")
+    == `line 15: "conditions[0].tanks[0].weight": ` + problem
+}
+
+test "any weight that's too much is refused with the full weight" {
+  typed = each("1000.001", "5000000.001", "9000000000000.000")
+  expect refusal(`"percent": 25`, "\"weight\": {typed}")
+    == `condition "Loaded": the tank "Aft" `
+      + "can't hold {typed} t, since its full weight is 1000.000 t"
+}
+
+test "a percent or a weight that's null is left out" {
+  expect refusal(`"percent": 25`, `"percent": null, "weight": 250`) == "accepted"
+  expect refusal(`"percent": 25`, `"percent": 25, "weight": null`) == "accepted"
+  expect refusal(`"percent": 25`, `"percent": null`).ends_with("needs a percent or a weight")
 }
 
 test "a tank's table has to show its largest free surface" {

@@ -10,6 +10,10 @@ pub type Percent = Hundredths where 0 <= it <= 100         // of the tank's volu
 pub type Capacity = Thousandths where 0 < it <= 1_000_000  // m³
 pub type Density = TenThousandths where 0 < it <= 5        // t/m³
 
+// Any excess is refused by its tank, which can say what it holds. A negative one is refused in the
+// words that an item's Weight is.
+pub type GivenWeight = Tonnes where 0 <= it, "must be 0 to 5000000"
+
 // The second moment of area of the liquid's surface about its fore-and-aft axis, in m⁴.
 pub type Inertia = Thousandths where 0 <= it <= 100_000_000
 
@@ -77,7 +81,11 @@ pub fn Filling.by_percent(take tank: Frozen<Tank>, percent: Percent, density: De
 }
 
 // Returns none if that's more than the tank's full weight.
-pub fn Filling.by_weight(take tank: Frozen<Tank>, weight: Weight, density: Density) -> Filling? {
+pub fn Filling.by_weight(
+  take tank: Frozen<Tank>,
+  weight: GivenWeight,
+  density: Density,
+) -> Filling? {
   full = tank.full_weight(density)
   if weight > full { return none }
   Filling { tank, percent: share(weight, full), weight, density }
