@@ -35,7 +35,12 @@ data TankPlan {
 // How far a row of the hydrostatic table is from a straight line.
 data RowPlan { draft: Offset, km: Offset, lcb: Offset, lcf: Offset, mct: Offset }
 
-type Fill = unlisted | empty | pressed | whole(Tenths) | part(Hundredths)
+// Most weights are near an end, where rounding the percent could lose a free surface.
+type Few = Int where 0 <= it <= 120
+type Kilograms = Int where 0 <= it <= 820_000  // the most that any tank holds
+type Weighing = anywhere(Kilograms) | above_empty(Few) | below_full(Few)
+
+type Fill = unlisted | empty | pressed | whole(Tenths) | part(Hundredths) | weighed(Weighing)
 data FillPlan { fill: Fill, liquid: Liquid? }
 
 // Most items have both centres, or most conditions would be undecided.
@@ -110,13 +115,42 @@ fn TankPlan.levels(self) -> List<(Int, LevelPlan)> {
   levels + [(100, @top)]
 }
 
-fn Fill.hundredths(self) -> Int {
+fn TankPlan.full_kilograms(self, filling: FillPlan) -> Int {
+  100 * @capacity * (filling.liquid else @liquid).density
+}
+
+fn Weighing.kilograms(self, full: Int) -> Int {
   match self {
+    :anywhere(drawn) => drawn % (full + 1)
+    :above_empty(few) => few
+    :below_full(few) => full - few
+  }
+}
+
+// It's the nearest share, or else the even one, of those that leave a slack tank slack.
+fn nearest_hundredths(kilograms: Int, full: Int) -> Int {
+  below = 10_000 * kilograms / full
+  allowed =
+    [below, below + 1].filter(share => kilograms == 0 or kilograms == full or 0 < share < 10_000)
+  allowed.min_by(share => ((share * full - 10_000 * kilograms).abs(), share % 2))
+    else panic("one of the two is allowed")
+}
+
+fn TankPlan.hundredths(self, filling: FillPlan) -> Int {
+  full = @full_kilograms(filling)
+  match filling.fill {
     :unlisted | :empty => 0
     :pressed => 10_000
     :whole(percent) => 100 * percent
     :part(hundredths) => hundredths
+    :weighed(weighing) => nearest_hundredths(weighing.kilograms(full), full)
   }
+}
+
+fn TankPlan.kilograms(self, filling: FillPlan) -> Int {
+  full = @full_kilograms(filling)
+  if filling.fill is :weighed(weighing) { return weighing.kilograms(full) }
+  full.mul_div(@hundredths(filling), 10_000, :half_even) else panic("it's small")
 }
 
 fn ItemPlan.has_vcg(self) -> Bool { @centres is not :no_vcg | :neither }
@@ -140,7 +174,7 @@ fn TankPlan.json(self, name: Str) -> Text {
   ])
 }
 
-fn ConditionPlan.json(self, name: Str) -> Text {
+fn ConditionPlan.json(self, name: Str, tanks: [TankPlan]) -> Text {
   var items = List<Text>()
   for at, maybe in @items {
     item = maybe else continue
@@ -153,16 +187,22 @@ fn ConditionPlan.json(self, name: Str) -> Text {
   }
 
   fills = @listed_tanks().map(at => {
-    FillPlan { fill, liquid } = @fills[at]
-    var members: List<Text> = ["'tank': 'T{at}', 'percent': {F64(fill.hundredths()) / 100}"]
-    if liquid is some(own) { members.push("'density': {F64(own.density) / 1000}") }
+    filling = @fills[at]
+    amount = if filling.fill is :weighed(_) {
+      "'weight': {F64(tanks[at].kilograms(filling)) / 1000}"
+    } else {
+      "'percent': {F64(tanks[at].hundredths(filling)) / 100}"
+    }
+
+    var members: List<Text> = ["'tank': 'T{at}', {amount}"]
+    if filling.liquid is some(own) { members.push("'density': {F64(own.density) / 1000}") }
     object(members)
   })
 
   object(["'name': '{name}', 'items': [{items.join(", ")}], 'tanks': [{fills.join(", ")}]"])
 }
 
-pub fn Plan.condition_json(self, at: Size) -> Text { @conditions[at].json(@name(at)) }
+pub fn Plan.condition_json(self, at: Size) -> Text { @conditions[at].json(@name(at), @tanks) }
 
 pub fn Plan.json(self) -> Text {
   rows = @hydrostatics().map(row => object([
@@ -189,8 +229,7 @@ data Load { kind: Kind, weight: F64, vcg: F64?, lcg: F64? }
 
 // As NOTES.md says, the weight is rounded to a kilogram, and the vcg up to a millimetre.
 fn TankPlan.contents(self, filling: FillPlan) -> Load {
-  filled = filling.fill.hundredths()
-  kilograms = (@capacity * filled).mul_div((filling.liquid else @liquid).density, 100, :half_even)
+  filled = @hundredths(filling)
   levels = @levels()
   next = levels.find_where(((percent, _)) => percent > 0 and 100 * percent >= filled)
     else panic("the last level is 100%")
@@ -200,7 +239,7 @@ fn TankPlan.contents(self, filling: FillPlan) -> Load {
   millimetres = 100 * (F64(below.vcg) + t * F64(above.vcg - below.vcg))
   Load {
     kind: @kind,
-    weight: F64(kilograms else panic("it's small")) / 1000,
+    weight: F64(@kilograms(filling)) / 1000,
     vcg: (millimetres - 1e-9).ceil() / 1000,
     lcg: F64(below.lcg) + t * F64(above.lcg - below.lcg),
   }
@@ -211,14 +250,15 @@ pub data Slack { name: Text, percent: F64, moment: F64 }
 pub fn Plan.slack_tanks(self, at: Size) -> List<Slack> {
   var slack = List<Slack>()
   for tank in @conditions[at].listed_tanks() {
-    FillPlan { fill, liquid } = @conditions[at].fills[tank]
-    if fill.hundredths() is 0 | 10_000 { continue }
+    filling = @conditions[at].fills[tank]
+    kilograms = @tanks[tank].kilograms(filling)
+    if kilograms == 0 or kilograms == @tanks[tank].full_kilograms(filling) { continue }
     largest =
       @tanks[tank].levels().map(((_, level)) => level.inertia).max() else panic("it has levels")
     slack.push(Slack {
       name: "T{tank}",
-      percent: F64(fill.hundredths()) / 100,
-      moment: F64(largest * (liquid else @tanks[tank].liquid).density) / 1000,
+      percent: F64(@tanks[tank].hundredths(filling)) / 100,
+      moment: F64(largest * (filling.liquid else @tanks[tank].liquid).density) / 1000,
     })
   }
 
@@ -330,9 +370,8 @@ pub fn Plan.parts(self, at: Size) -> List<Part> {
   for number, tank in @tanks {
     parts.push(Part {
       name: "T{number}",
-      percent: F64(fills[number].fill.hundredths()) / 100,
-      kilograms: (1000 * tank.contents(fills[number]).weight).round().to_int()
-        else panic("it's small"),
+      percent: F64(tank.hundredths(fills[number])) / 100,
+      kilograms: tank.kilograms(fills[number]),
     })
   }
 
