@@ -178,6 +178,13 @@ fn resolve(entry: ConditionEntry, tanks_by_name: Map<Name, Frozen<Tank>>) -> Con
       }
   }
 
+  // Rounding a weight's percent never changes whether its tank is slack.
+  claim if succeeds {
+    every at, listed in entry.tanks {
+      listed.is_slack(tanks_by_name) == result.fillings[at].is_slack()
+    }
+  }
+
   claim if succeeds { entry.tanks.all_distinct(listed => listed.tank) }
 
   place = "condition \"{entry.name}\""
@@ -219,8 +226,8 @@ fn fill(take tank: Frozen<Tank>, listed: FillingEntry) -> Filling fails Invalid 
 
 spec fn FillingEntry.describes(self, filling: Filling) -> Bool {
   filling.density == (@density else filling.tank.density) and match (@percent, @weight) {
-    (some(percent), none) =>
-      identical(filling, Filling.by_percent(filling.tank, percent, filling.density))
+    (some(percent), none) => filling.percent == percent
+      and identical(filling, Filling.by_percent(filling.tank, percent, filling.density))
     (none, some(weight)) => filling.weight == weight
       and tanks.is_share(filling.percent, filling.weight, filling.tank.full_weight(filling.density))
     else => false
