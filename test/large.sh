@@ -50,3 +50,15 @@ awk 'BEGIN {
 "$PROGRAM" large.json --plan plan.json > out
 test "$(grep '^C[0-9]' out | head -n 1 | awk '{ print $1, $9, $10 }')" = 'C1000 0.000 2000.000'
 test "$(grep -c '^  change: .*T0 50% to 60% (+40 t), T1 .* T49 50% to 40% (-40 t)$' out)" = 2000
+
+# Each tank's full weight is 400 t, so the same fillings in tonnes give the same report.
+in_tonnes() {
+  sed -E 's/("tank": "T[0-9]+"), "percent": ([0-9]+)/\1, "weight": <\2>/g
+    s/<40>/160/g; s/<50>/200/g; s/<60>/240/g' "$1"
+}
+
+in_tonnes large.json > weighed.json
+in_tonnes plan.json > weighed_plan.json
+test "$(cat weighed.json weighed_plan.json | grep -c '"T49", "weight"')" = 2001
+"$PROGRAM" weighed.json --plan weighed_plan.json > weighed_out
+cmp out weighed_out
