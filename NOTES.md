@@ -1,11 +1,7 @@
 # Notes
 
 ## Open questions about the spec
-- Should a tank that's a few kilograms from full or from empty stay slack? The ticket "Give a tank's
-  contents in tonnes" rounds 89.999 t of a full 90 t to 100%, and 0.001 t to 0%. That would drop the
-  tank's free surface and overstate GM, against rule 1. So rule 1 is kept: those two are taken as
-  99.99% and 0.01%, and are slack. To say that a tank is pressed full, give its full weight or
-  `"percent": 100`.
+None.
 
 ## Rules that must always hold
 1. Every slack tank costs me its largest free-surface moment, however little or much is in it.
