@@ -5,7 +5,7 @@ const sample = """
   \{"ship": \{"name": "Barge", "lbp": 100,
     "lightship": \{"weight": 2000, "vcg": 6, "lcg": 50},
     "hydrostatics": [
-      \{"displacement": 2000, "draft": 1, "km": 9, "lcb": 50, "lcf": 50, "mct": 100},
+      \{"displacement": 2000, "draft": 3, "km": 9, "lcb": 50, "lcf": 50, "mct": 100},
       \{"displacement": 8000, "draft": 4, "km": 6, "lcb": 50, "lcf": 50, "mct": 100}]},
    "tanks": [
     \{"name": "Aft", "kind": "ballast", "capacity": 1000, "density": 1, "levels": [
@@ -89,7 +89,7 @@ test "a tank's table has to show its largest free surface" {
 test "the hydrostatic table has to be in order, and fit the ship" {
   expect refusal("8000", "2000")
     == `line 3: "ship.hydrostatics": must be in order of rising displacement`
-  first_row = `{"displacement": 2000, "draft": 1, "km": 9, "lcb": 50, "lcf": 50, "mct": 100},`
+  first_row = `{"displacement": 2000, "draft": 3, "km": 9, "lcb": 50, "lcf": 50, "mct": 100},`
   expect refusal(first_row, "") == `line 3: "ship.hydrostatics": must have two rows or more`
   expect refusal(`"lbp": 100`, `"lbp": 49`)
     == `"ship.lightship.lcg": must be measured forward of the aft perpendicular, `

@@ -120,6 +120,7 @@ const small_ship = """
     "lightship": \{"weight": 1000, "vcg": 5, "lcg": 38},
     "hydrostatics": [
       \{"displacement": 1000, "draft": 2, "km": 8, "lcb": 41, "lcf": 41, "mct": 50},
+      \{"displacement": 2000, "draft": 3, "km": 7, "lcb": 41, "lcf": 41, "mct": 50},
       \{"displacement": 3000, "draft": 4, "km": 6, "lcb": 41, "lcf": 41, "mct": 50}]},
    "tanks": [\{"name": "DB 1", "kind": "ballast", "capacity": 200, "density": 1, "levels": [
       \{"percent": 0, "vcg": 0, "lcg": 40, "inertia": 0},
@@ -148,7 +149,7 @@ test "ballast or fuel that's given as an item is refused" with scenarios {
       + "Solid ballast or drummed fuel is of kind other"
     water = `{"name": "DB 1 water", "kind": "ballast", "weight": 100, "vcg": 0.5, "lcg": 40}`
     no_oil = `{"name": "Gas oil", "kind": "fuel", "weight": 0}`
-    expected = refused(1, `b.json: line 11: "conditions[0].items[1]": ` + advice)
+    expected = refused(1, `b.json: line 12: "conditions[0].items[1]": ` + advice)
     expect run_edited(
       small_ship,
       [("42}", "42}, {water}"), (`{"tank": "DB 1", "percent": 50}`, "")],
@@ -171,9 +172,9 @@ test "a vcg below the keel is refused" with scenarios {
   with_booklet(() => {
     (from, to, place) = each(
       (`"vcg": 5`, `"vcg": -5`, `line 2: "ship.lightship.vcg"`),
-      (`"vcg": 1,`, `"vcg": -0.001,`, `line 9: "tanks[0].levels[2].vcg"`),
-      (`"vcg": 8`, `"vcg": -8`, `line 11: "conditions[0].items[0].vcg"`),
-      (`900, "vcg": 8`, `0, "vcg": -8`, `line 11: "conditions[0].items[0].vcg"`),
+      (`"vcg": 1,`, `"vcg": -0.001,`, `line 10: "tanks[0].levels[2].vcg"`),
+      (`"vcg": 8`, `"vcg": -8`, `line 12: "conditions[0].items[0].vcg"`),
+      (`900, "vcg": 8`, `0, "vcg": -8`, `line 12: "conditions[0].items[0].vcg"`),
     )
     expect run_edited(small_ship, [(from, to)], each("", "'gm >= 0.35'"))
       == refused(1, "b.json: {place}: must be 0 to 1000")
@@ -216,7 +217,7 @@ test "a booklet that's measured from midships is refused" with scenarios {
       == refused(1, `b.json: line 2: "ship.lightship.lcg": ` + measure_from_aft)
 
     expect run_edited(small_ship, [(`41, "mct": 50}]`, `60.001, "mct": 50}]`)])
-      == refused(1, `b.json: "ship.hydrostatics[1].lcf": ` + measure_from_aft)
+      == refused(1, `b.json: "ship.hydrostatics[2].lcf": ` + measure_from_aft)
 
     // Ballast departure's drafts would be 1.324 and 3.101. They're 2.213 and 3.990.
     expect run_edited(coaster_from_midships(), [])
@@ -241,6 +242,7 @@ test "figures at the very limits are accepted, and an item may overhang the ster
     expect run_edited(small_ship, [
       (`"lcg": 38`, `"lcg": 20`),
       (`8, "lcb": 41, "lcf": 41`, `8, "lcb": 20, "lcf": 60`),
+      (`7, "lcb": 41, "lcf": 41`, `7, "lcb": 40, "lcf": 40`),
       (`6, "lcb": 41, "lcf": 41`, `6, "lcb": 60, "lcf": 20`),
       ("Departure", "Docking"),
       (timber, "{iron}, {ramp}"),
@@ -252,7 +254,7 @@ test "figures at the very limits are accepted, and an item may overhang the ster
 test "a draft that isn't more than the row before's is refused" with scenarios {
   with_booklet(() => {
     problem = `"ship.hydrostatics": must have a draft in each row that's more than the row before's`
-    expect run_edited(small_ship, [(`"draft": 4`, `"draft": 2`)])
+    expect run_edited(small_ship, [(`"draft": 4`, `"draft": 3`)])
       == refused(1, "b.json: line 3: " + problem)
 
     // The ballast exchange would float at 0.868 m, and not at 5.142.
@@ -268,6 +270,7 @@ const test_ship = """
     "lightship": \{"weight": 1000, "vcg": 5, "lcg": 38},
     "hydrostatics": [
       \{"displacement": 1000, "draft": 2, "km": 8, "lcb": 41, "lcf": 40, "mct": 50},
+      \{"displacement": 2000, "draft": 3, "km": 7, "lcb": 41, "lcf": 40, "mct": 50},
       \{"displacement": 3000, "draft": 4, "km": 6, "lcb": 41, "lcf": 40, "mct": 50}]},
   "tanks": [
     \{"name": "DB 1", "kind": "ballast", "capacity": 200, "density": 1, "levels": [

@@ -32,7 +32,8 @@ data TankPlan {
     or top.inertia > 0
     or inner.any(level => level is some(found) and found.inertia > 0)
 
-// How far a row of the hydrostatic table is from a straight line.
+// How far a row of the hydrostatic table is from a straight line. Its draft is from 0.2 to 1 m more
+// than the row before's.
 data RowPlan { draft: Offset, km: Offset, lcb: Offset, lcf: Offset, mct: Offset }
 
 // Most weights are near an end, where rounding the percent could lose a free surface.
@@ -87,13 +88,14 @@ fn Plan.lightship(self) -> Int {
 // Returns each row's displacement, draft, km, lcb, lcf and mct.
 fn Plan.hydrostatics(self) -> List<List<F64>> {
   plans = [some(@first_row), @inner_rows[0], @inner_rows[1], @inner_rows[2], some(@last_row)]
-  var rows = List<List<F64>>()
+  var rows = List<List<F64>>(), draft = 1400
   for at, weight in [2000, 2900, 3700, 5000, 6000] {
     row = plans[at] else continue
     above = weight - 2000
+    draft += 600 + 20 * row.draft
     thousandths = [
       weight * 1000,
-      2000 + above * 3 / 4 + 10 * row.draft,
+      draft,
       8000 - above / 2 + 10 * row.km,
       50_000 - above / 2 + 50 * row.lcb,
       48_000 - above + 50 * row.lcf,
