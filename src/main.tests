@@ -6,6 +6,7 @@ import ./searches { Cells, Search }
 import ./units { Metres, Tonnes }
 
 const coaster: [u8] = embed "../examples/coaster.json"
+const example_plan: [u8] = embed "../examples/plan.json"
 const listing: [u8] = embed "../test/listing.out"
 const findings: [u8] = embed "../test/findings.out"
 
@@ -313,8 +314,13 @@ const voyage_12 = """
    "tanks": [\{"tank": "Fuel", "percent": 100}, \{"tank": "DB 1", "percent": 50}]}
   """
 
+fn booklet_of(conditions: [Text]) -> Text {
+  limits = `"limits": [{"field": "trim", "name": "aft", "min": 0, "max": 1.5}]`
+  "\{{test_ship}, {limits}, \"conditions\": [{conditions.join(", ")}]}"
+}
+
 fn run_on(conditions: [Text], arguments: Str = "") -> CommandResult {
-  write_file("b.json", "\{{test_ship}, \"conditions\": [{conditions.join(", ")}]}")
+  write_file("b.json", booklet_of(conditions))
   run_command("b.json {arguments}")
 }
 
@@ -775,6 +781,32 @@ test "a negative weight in a plan's tank is refused" with scenarios {
   with_booklet(() => {
     expect run_with_plan([timber_load], timber_with("Voyage 12", `{"tank": "Fuel", "weight": -1}`))
       == refused(1, `mine.json: line 1: "tanks[0].weight": must be 0 to 5000000`)
+  })
+}
+
+// These give the command a slip in copying that would otherwise pass a search.
+
+const copy_every_row = "must be at most 1 m more than the row before's. It's best to copy every row"
+
+// Returns the example booklet without the hydrostatic rows for these displacements.
+fn coaster_without(displacements: [Int]) -> Text {
+  whole = coaster.utf8_lossy()
+  kept = whole.lines().filter(line => {
+    not displacements.any(weight => line.contains("\"displacement\": {weight},"))
+  })
+
+  kept.join("\n")
+}
+
+test "a hydrostatic table with rows left out is refused" with scenarios {
+  with_booklet(() => {
+    // The plan would pass with a GM of 0.777. It's 0.673.
+    write_file("mine.json", example_plan)
+    expect run_edited(coaster_without([5800, 6600]), [], "'gm >= 0.7' --plan mine.json")
+      == refused(1, `b.json: "ship.hydrostatics[5].draft": ` + copy_every_row)
+
+    expect run_edited(booklet_of([timber_load]), [(`"draft": 4`, `"draft": 4.001`)], "'gm >= 0.7'")
+      == refused(1, `b.json: "ship.hydrostatics[2].draft": ` + copy_every_row)
   })
 }
 
