@@ -17,6 +17,7 @@ pub type Booklet {
   pub conditions: List<Figures>,
 }
   claim @ship.is_measured_from_aft()
+  claim @ship.has_close_rows()
   claim @tanks.all_distinct(tank => tank.name)
 
 pub data Invalid { message: Text }
@@ -73,6 +74,9 @@ fn work_out_all(file: File) -> Booklet fails Invalid {
       identical(result.work_out_plan(entry), result.conditions[at])
     }
   }
+
+  // The ship is the booklet's own, so what's claimed of a Booklet's ship is true of the file's.
+  claim if succeeds { identical(result.ship, file.ship) }
 
   // The tanks keep the booklet's order, and each filling is in a different one of them.
   claim if succeeds { identical(result.tanks, file.tanks) }

@@ -226,19 +226,28 @@ test "the lcg of an item or a tank is free" (plan: Plan, lcg: Position) {
   for source in each_retyped(plan.json(), "lcg", lcg)[1..] { expect verdict(source) == "accepted" }
 }
 
-test "each draft has to be more than the one before" (plan: Plan, drawn: Length) {
+test "each draft has to be more than the one before, by 1 m at most" (plan: Plan, drawn: Length) {
   source = plan.json()
   drafts = json.decode<File>(source).ship.hydrostatics.map(row => row.draft)
   for at, draft in drafts {
     var figures: List<Metres> = [drawn, draft.div(10, :ceiling), draft * 10]
-    for other in drafts { figures.extend([other - 0.001, other, other + 0.001]) }
+    for other in drafts {
+      for edge in [other - 1, other, other + 1] {
+        figures.extend([edge - 0.001, edge, edge + 0.001])
+      }
+    }
+
     for figure in figures {
       said = verdict(each_retyped(source, "draft", figure)[at])
-      if drafts[..at].all(before => before < figure)
-          and drafts[at + 1..].all(after => figure < after) {
-        expect said == "accepted"
-      } else {
+      if drafts[..at].any(before => before >= figure)
+          or drafts[at + 1..].any(after => figure >= after) {
         expect said.contains(`"ship.hydrostatics": must have a draft`)
+      } else if at > 0 and figure > drafts[at - 1] + 1 {
+        expect said.starts_with("\"ship.hydrostatics[{at}].draft\": must be at most 1 m more")
+      } else if drafts.get(at + 1) is some(next) and next > figure + 1 {
+        expect said.starts_with("\"ship.hydrostatics[{at + 1}].draft\": must be at most 1 m more")
+      } else {
+        expect said == "accepted"
       }
     }
   }

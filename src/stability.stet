@@ -25,6 +25,11 @@ spec fn is_in_middle_half(centre: Centre, lbp: Length) -> Bool {
   lbp.units <= 4 * centre.units <= 3 * lbp.units
 }
 
+// KM's curve sags below the straight line between two rows, so a wide gap overstates GM.
+pub spec fn Ship.has_close_rows(self) -> Bool {
+  every at in 1..@hydrostatics.size { @hydrostatics[at].draft - @hydrostatics[at - 1].draft <= 1 }
+}
+
 // Only a tank has a free surface, so a condition can't give its ballast or fuel as items.
 pub type DryItem = Item
   where it.kind is :cargo | :other,
