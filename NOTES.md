@@ -23,8 +23,10 @@ None.
     fields, which are all but `distance` and `tonnes_apart`.
 12. A tank that's given by weight adds exactly that weight to the displacement.
 13. No tank is ever taken to hold more than its full weight.
-14. A booklet and a plan that give only percents have just the report that they had before a filling
-    could have a `weight`.
+14. A booklet and a plan that are still accepted have just the report that they had before the
+    slips in rule 15 were refused.
+15. No figure is ever printed from a booklet or a plan that has one of these slips:
+    - a hydrostatic row whose `draft` is more than 1 m above that of the row before
 
 ## Other rules
 - A tank that a condition doesn't list is empty.

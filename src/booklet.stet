@@ -99,6 +99,7 @@ fn work_out_all(file: File) -> Booklet fails Invalid {
   }
 
   refuse_misplaced_centres(file.ship)
+  refuse_distant_rows(file.ship)
   refuse_repeats("the booklet has two tanks", file.tanks.map(tank => tank.name))
   refuse_repeats("the booklet has two conditions", file.conditions.map(entry => entry.name))
   refuse_repeats(
@@ -238,7 +239,7 @@ spec fn FillingEntry.describes(self, filling: Filling) -> Bool {
   }
 }
 
-// This isn't a `where` on Ship, since that couldn't say which row is wrong.
+// The rules for a ship's rows aren't a `where` on Ship, since that couldn't say which row is wrong.
 fn refuse_misplaced_centres(ship: Ship) {
   claim succeeds == ship.is_measured_from_aft()
 
@@ -254,6 +255,20 @@ fn refuse_misplaced(place: Str, centre: Centre, lbp: Length) {
   fail Invalid {
     message: "\"ship.{place}\": must be measured forward of the aft perpendicular, "
       + "and lie from a quarter to three quarters of the lbp",
+  }
+}
+
+fn refuse_distant_rows(ship: Ship) {
+  claim succeeds == ship.has_close_rows()
+
+  rows = ship.hydrostatics
+  for at in 1..rows.size {
+    if rows[at].draft > rows[at - 1].draft + 1 {
+      fail Invalid {
+        message: "\"ship.hydrostatics[{at}].draft\": must be at most 1 m more than the row before's. "
+          + "It's best to copy every row",
+      }
+    }
   }
 }
 
