@@ -810,6 +810,24 @@ test "a hydrostatic table with rows left out is refused" with scenarios {
   })
 }
 
+test "a vcg of 0 that stands for an unknown one is refused" with scenarios {
+  with_booklet(() => {
+    advice = "can't have a vcg of 0 if it weighs anything. Leave out a vcg that you don't know"
+
+    // The plan would pass with a GM of 2.453. It should have none.
+    write_file("mine.json", example_plan.utf8_lossy().replace(`"vcg": 11.6`, `"vcg": 0`))
+    expect run_command("booklet.json 'gm >= 0.7' --plan mine.json")
+      == refused(1, `mine.json: line 4: "items[2]": ` + advice)
+
+    expect run_with_plan([timber_load], voyage_12.replace("9.5", "0"), "'gm >= 1.25'")
+      == refused(1, `mine.json: line 3: "items[1]": ` + advice)
+    expect run_edited(small_ship, [(`900, "vcg": 8`, each(`900, "vcg": 0`, `0.001, "vcg": -0.0`))])
+      == refused(1, `b.json: line 12: "conditions[0].items[0]": ` + advice)
+    expect run_edited(booklet_of([timber_load]), [(`"vcg": 5`, `"vcg": 0`)])
+      == refused(1, `b.json: line 2: "ship.lightship.vcg": must be more than 0`)
+  })
+}
+
 // The rest compares the command with the models in plans.tests, searches.tests and reports.tests.
 
 const every_column = "name,deadweight,cargo,ballast,fuel,draft_max,lcg,kg,free_surface_moment,"
