@@ -25,6 +25,11 @@ fn verdict(source: Str) -> Text {
   "accepted"
 }
 
+fn plan_verdict(contents: Booklet, source: Str) -> Text {
+  _ = contents.read_plan(source) catch e { return e.message }
+  "accepted"
+}
+
 // Returns why the sample is refused after this edit.
 fn refusal(from: Str, to: Str) -> Text { verdict(sample.replace(from, to)) }
 
@@ -178,14 +183,50 @@ fn each_retyped(source: Str, key: Str, figure: Metres) -> List<Text> {
   })
 }
 
-test "every vcg in a booklet has to be at or above the keel" (plan: Plan, vcg: Position) {
-  for figure in [vcg, 0, -0.001] {
-    for source in each_retyped(plan.json(), "vcg", figure) {
-      if figure >= 0 {
-        expect verdict(source) == "accepted"
-      } else {
-        expect verdict(source).ends_with(`.vcg": must be 0 to 1000`)
-      }
+// Returns each vcg's place in the order that they're typed, if a 0 would be refused there.
+fn places_that_refuse_0(file: File) -> List<Text?> {
+  var places: List<Text?> = ["ship.lightship.vcg"]
+  for tank in file.tanks { places.grow_by(tank.levels.size, none) }
+  for number, entry in file.conditions { places += item_places(entry, "conditions[{number}].") }
+  places
+}
+
+fn item_places(entry: ConditionEntry, prefix: Str) -> List<Text?> {
+  var places = List<Text?>()
+  for at, item in entry.items {
+    if item.vcg is none { continue }
+    places.push(if item.weight == 0 { none } else { "{prefix}items[{at}]" })
+  }
+
+  places
+}
+
+fn expect_vcg_verdict(said: Str, figure: Metres, place: Text?) {
+  if figure < 0 {
+    expect said.ends_with(`.vcg": must be 0 to 1000`)
+  } else if figure == 0 and place is some(refused) {
+    expect said.contains("\"{refused}\": ") and said.contains("vcg")
+  } else {
+    expect said == "accepted"
+  }
+}
+
+test "no vcg is below the keel, and no solid weight's is on it" (plan: Plan, vcg: Position) {
+  places = places_that_refuse_0(json.decode<File>(plan.json()))
+  for figure in [vcg, 0.001, 0, -0.001] {
+    for at, source in each_retyped(plan.json(), "vcg", figure) {
+      expect_vcg_verdict(verdict(source), figure, places[at])
+    }
+  }
+}
+
+test "the vcgs in a user's plan are held to the same rule" (plan: Plan, vcg: Position) {
+  contents = read(plan.json())
+  mine = plan.condition_json(0)
+  places = item_places(json.decode<ConditionEntry>(mine), prefix: "")
+  for figure in [vcg, 0.001, 0, -0.001] {
+    for at, source in each_retyped(mine, "vcg", figure) {
+      expect_vcg_verdict(plan_verdict(contents, source), figure, places[at])
     }
   }
 }
