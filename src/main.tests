@@ -229,14 +229,14 @@ test "a booklet that's measured from midships is refused" with scenarios {
 test "figures at the very limits are accepted, and an item may overhang the stern" with scenarios {
   with_booklet(() => {
     timber = `{"name": "Timber", "kind": "cargo", "weight": 900, "vcg": 8, "lcg": 42}`
-    iron = `{"name": "Pig iron ballast", "kind": "other", "weight": 900, "vcg": 0, "lcg": 46}`
+    iron = `{"name": "Pig iron ballast", "kind": "other", "weight": 900, "vcg": 0.001, "lcg": 46}`
     ramp = `{"name": "Stern ramp", "kind": "other", "weight": 100, "vcg": 10, "lcg": -4}`
     expected = """
       MV Test: 1 condition
       Weights are in tonnes and lengths in metres. Trim is positive by the stern.
 
       name     displacement  draft  draft_fwd  draft_aft   trim  gm_solid  gm_corrected
-      Docking      2000.000  3.000      1.100      4.900  3.800     4.000         4.000
+      Docking      2000.000  3.000      1.100      4.900  3.800     3.999         3.999
         slack:  none
 
       """

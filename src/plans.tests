@@ -46,6 +46,7 @@ data FillPlan { fill: Fill, liquid: Liquid? }
 
 // Most items have both centres, or most conditions would be undecided.
 type Centres = both | also_both | both_again | no_vcg | no_lcg | neither
+
 data ItemPlan { kind: ItemKind, weight: Amount, vcg: Tenths, lcg: Tenths, centres: Centres }
   where weight == 0 or vcg > 0
 

@@ -5,7 +5,10 @@ import ./moments { Item }
 import ./tanks { Filling }
 import ./units { Displacement, Height, Kind, Metres, Name, Position, TonneMetres, Tonnes }
 
-pub data Lightship { weight: Displacement, vcg: Height, lcg: Centre }
+// No weight has its centre right on the keel, so a vcg of 0 stands for one that wasn't known.
+pub type AboveKeel = Height where it != 0, "must be more than 0"
+
+pub data Lightship { weight: Displacement, vcg: AboveKeel, lcg: Centre }
 
 pub data Ship {
   name: Name,
@@ -33,7 +36,9 @@ pub spec fn Ship.has_close_rows(self) -> Bool {
 // Only a tank has a free surface, so a condition can't give its ballast or fuel as items.
 pub type DryItem = Item
   where it.kind is :cargo | :other,
-    "can't be ballast or fuel, which go in a tank. Solid ballast or drummed fuel is of kind other"
+    "can't be ballast or fuel, which go in a tank. Solid ballast or drummed fuel is of kind other",
+    it.weight == 0 or it.vcg != 0,
+    "can't have a vcg of 0 if it weighs anything. Leave out a vcg that you don't know"
 
 pub data Condition { name: Name, items: List<DryItem>, fillings: List<Filling> }
 
