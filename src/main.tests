@@ -828,6 +828,27 @@ test "a vcg of 0 that stands for an unknown one is refused" with scenarios {
   })
 }
 
+const per_centimetre =
+  "must be per centimetre of trim, and at most " + "the displacement × the lbp ÷ (100 × the draft)"
+
+test "an mct that's per metre is refused" with scenarios {
+  with_booklet(() => {
+    // Ballast departure would pass with a trim of 0.018. It's 1.777.
+    per_metre = coaster.utf8_lossy().lines().map(line => {
+      if line.contains("mct") { line.replace("}", "00}") } else { Text(line) }
+    })
+
+    typed = "'trim between aft limits'"
+    expect run_edited(per_metre.join("\n"), [], typed)
+      == refused(1, `b.json: "ship.hydrostatics[0].mct": ` + per_centimetre)
+
+    // This row's limit is 533⅓.
+    row = `"km": 7, "lcb": 41, "lcf": 40, "mct": `
+    expect run_edited(booklet_of([timber_load]), [("{row}50", "{row}533.334")], typed)
+      == refused(1, `b.json: "ship.hydrostatics[1].mct": ` + per_centimetre)
+  })
+}
+
 // The rest compares the command with the models in plans.tests, searches.tests and reports.tests.
 
 const every_column = "name,deadweight,cargo,ballast,fuel,draft_max,lcg,kg,free_surface_moment,"
