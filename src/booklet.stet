@@ -18,6 +18,7 @@ pub type Booklet {
 }
   claim @ship.is_measured_from_aft()
   claim @ship.has_close_rows()
+  claim @ship.has_mct_per_centimetre()
   claim @tanks.all_distinct(tank => tank.name)
 
 pub data Invalid { message: Text }

@@ -1,5 +1,6 @@
+import ./hydrostatics { TrimMoment }
 import ./plans { Plan }
-import ./units { Kind, Metres, Position }
+import ./units { Kind, Metres, Position, TonneMetres }
 
 const sample = """
   \{"ship": \{"name": "Barge", "lbp": 100,
@@ -174,7 +175,7 @@ test "limits name a field by just the words that a search does" {
 const number_bytes = ascii_set("0123456789.-")
 
 // Returns a booklet for each place that has this key, with `figure` typed in that place alone.
-fn each_retyped(source: Str, key: Str, figure: Metres) -> List<Text> {
+fn each_retyped<D: Decimal>(source: Str, key: Str, figure: D) -> List<Text> {
   label = "\"{key}\": "
   parts = source.split_text(label).map(part => Text(part))
   List.filled_by(parts.size - 1, at => {
@@ -290,6 +291,24 @@ test "each draft has to be more than the one before, by 1 m at most" (plan: Plan
       } else {
         expect said == "accepted"
       }
+    }
+  }
+}
+
+test "each mct has to be within its own row's limit, which one per metre isn't" (
+  plan: Plan,
+  lbp: PlanLength,
+  drawn: TrimMoment,
+) {
+  source = each_retyped(plan.json(), "lbp", lbp)[0]
+  for at, row in json.decode<File>(source).ship.hydrostatics {
+    problem = "\"ship.hydrostatics[{at}].mct\": must be per centimetre"
+    expect verdict(each_retyped(source, "mct", row.mct * 100)[at]).starts_with(problem)
+
+    most = TonneMetres.units(row.displacement.units * lbp.units / (100 * row.draft.units))
+    for figure in [most, most + 0.001, drawn] {
+      said = verdict(each_retyped(source, "mct", figure)[at])
+      expect if figure <= most { said == "accepted" } else { said.starts_with(problem) }
     }
   }
 }

@@ -33,6 +33,13 @@ pub spec fn Ship.has_close_rows(self) -> Bool {
   every at in 1..@hydrostatics.size { @hydrostatics[at].draft - @hydrostatics[at - 1].draft <= 1 }
 }
 
+// The limit is about twelve times a box-shaped hull's mct, and one per metre is a hundred times.
+pub spec fn Ship.has_mct_per_centimetre(self) -> Bool {
+  every row in @hydrostatics {
+    row.mct.units <= row.displacement.units * @lbp.units / (100 * row.draft.units)
+  }
+}
+
 // Only a tank has a free surface, so a condition can't give its ballast or fuel as items.
 pub type DryItem = Item
   where it.kind is :cargo | :other,
