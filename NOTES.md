@@ -28,6 +28,7 @@ None.
 15. No figure is ever printed from a booklet or a plan that has one of these slips:
     - a hydrostatic row whose `draft` is more than 1 m above that of the row before
     - a `vcg` of 0 in the lightship, or in an item that weighs anything
+    - a row whose `mct` is more than its `displacement` × the `lbp` ÷ (100 × its `draft`)
 
 ## Other rules
 - A tank that a condition doesn't list is empty.

@@ -101,6 +101,7 @@ fn work_out_all(file: File) -> Booklet fails Invalid {
 
   refuse_misplaced_centres(file.ship)
   refuse_distant_rows(file.ship)
+  refuse_mct_per_metre(file.ship)
   refuse_repeats("the booklet has two tanks", file.tanks.map(tank => tank.name))
   refuse_repeats("the booklet has two conditions", file.conditions.map(entry => entry.name))
   refuse_repeats(
@@ -268,6 +269,19 @@ fn refuse_distant_rows(ship: Ship) {
       fail Invalid {
         message: "\"ship.hydrostatics[{at}].draft\": must be at most 1 m more than the row before's. "
           + "It's best to copy every row",
+      }
+    }
+  }
+}
+
+fn refuse_mct_per_metre(ship: Ship) {
+  claim succeeds == ship.has_mct_per_centimetre()
+
+  for at, row in ship.hydrostatics {
+    if row.mct.units * 100 * row.draft.units > row.displacement.units * ship.lbp.units {
+      fail Invalid {
+        message: "\"ship.hydrostatics[{at}].mct\": must be per centimetre of trim, "
+          + "and at most the displacement × the lbp ÷ (100 × the draft)",
       }
     }
   }
