@@ -755,6 +755,30 @@ test "a tank that's a kilogram from full or from empty can't pass on its solid G
   })
 }
 
+test "a kilogram from full or from empty, a tank costs its whole free surface" with scenarios {
+  with_booklet(() => {
+    expected = """
+      MV Test: 3 conditions
+      Weights are in tonnes and lengths in metres. Trim is positive by the stern.
+
+      name         displacement  draft  draft_fwd  draft_aft   trim  gm_solid  gm_corrected
+      Pressed          2100.000  3.100      2.870      3.330  0.460     1.423         1.423
+        slack:  none
+      Nearly full      2099.999  3.100      2.870      3.330  0.460     1.423         1.042
+        slack:  DB 1 at 99.99% (max 800 t·m)
+      Nearly dry       1900.001  2.900      2.690      3.110  0.420     1.151         0.729
+        slack:  DB 1 at 0.01% (max 800 t·m)
+
+      """
+    conditions = [
+      timber_with("Pressed", `{"tank": "DB 1", "weight": 200}`),
+      timber_with("Nearly full", `{"tank": "DB 1", "weight": 199.999}`),
+      timber_with("Nearly dry", `{"tank": "DB 1", "weight": 0.001}`),
+    ]
+    expect run_on(conditions) == printed(expected)
+  })
+}
+
 test "a filling with both, neither or too much is refused, in the booklet or the plan"
     with scenarios {
   with_booklet(() => {
@@ -846,6 +870,50 @@ test "an mct that's per metre is refused" with scenarios {
     row = `"km": 7, "lcb": 41, "lcf": 40, "mct": `
     expect run_edited(booklet_of([timber_load]), [("{row}50", "{row}533.334")], typed)
       == refused(1, `b.json: "ship.hydrostatics[1].mct": ` + per_centimetre)
+  })
+}
+
+test "zeros in an empty tank's level are refused, even if nothing fills it" with scenarios {
+  with_booklet(() => {
+    advice = "can't have both a vcg and an lcg of 0 at 0 percent. "
+      + "Give the centre of the tank's bottom"
+
+    // The plan would pass with a trim of 0.081. It's -0.030.
+    db_1 = `{"tank": "DB 1"`
+    fore_peak = `{"tank": "Fore peak", "percent": 15}, `
+    write_file("mine.json", example_plan.utf8_lossy().replace(db_1, fore_peak + db_1))
+    expect run_edited(coaster, [("91.5", "0")], "'trim between aft limits' --plan mine.json")
+      == refused(1, `b.json: line 22: "tanks[0].levels": ` + advice)
+
+    no_fuel = booklet_of([timber_with("Timber", `{"tank": "DB 1", "percent": 100}`)])
+    expect run_edited(no_fuel, [(`"vcg": 0, "lcg": 20`, `"vcg": 0, "lcg": 0`)])
+      == refused(1, `b.json: line 12: "tanks[1].levels": ` + advice)
+  })
+}
+
+test "a booklet that's just short of each of those slips is accepted" with scenarios {
+  with_booklet(() => {
+    expected = """
+      MV Test: 1 condition
+      Weights are in tonnes and lengths in metres. Trim is positive by the stern.
+
+      name    displacement  draft  draft_fwd  draft_aft   trim  gm_solid  gm_corrected
+      Timber      1943.000  2.943      2.916      2.970  0.054     1.201         0.742
+        slack:  DB 1 at 10% (max 800 t·m), Fuel at 20% (max 90 t·m)
+
+      """
+    hold = `{"name": "Empty hold", "kind": "cargo", "weight": 0, "vcg": 0, "lcg": 0}`
+    bar = `{"name": "Keel bar", "kind": "other", "weight": 5, "vcg": 0.001, "lcg": 40}`
+    fillings = `{"tank": "DB 1", "percent": 10}, {"tank": "Fuel", "percent": 20}`
+    expect run_edited(booklet_of([timber_with("Timber", fillings)]), [
+      (`8, "lcb": 41, "lcf": 40, "mct": 50`, `8, "lcb": 41, "lcf": 40, "mct": 400`),
+      (`7, "lcb": 41, "lcf": 40, "mct": 50`, `7, "lcb": 41, "lcf": 40, "mct": 533.333`),
+      (`6, "lcb": 41, "lcf": 40, "mct": 50`, `6, "lcb": 41, "lcf": 40, "mct": 600`),
+      (`"vcg": 0, "lcg": 20`, `"vcg": 4, "lcg": 0`),
+      (`"vcg": 0.5, "lcg": 20`, `"vcg": 4.5, "lcg": 0`),
+      (`"vcg": 1, "lcg": 20`, `"vcg": 5, "lcg": 0`),
+      ("42}", "42}, {hold}, {bar}"),
+    ]) == printed(expected)
   })
 }
 
