@@ -1,6 +1,6 @@
 import ./hydrostatics { TrimMoment }
 import ./plans { Plan }
-import ./units { Kind, Metres, Position, TonneMetres }
+import ./units { Height, Kind, Metres, Position, TonneMetres }
 
 const sample = """
   \{"ship": \{"name": "Barge", "lbp": 100,
@@ -187,7 +187,11 @@ fn each_retyped<D: Decimal>(source: Str, key: Str, figure: D) -> List<Text> {
 // Returns each vcg's place in the order that they're typed, if a 0 would be refused there.
 fn places_that_refuse_0(file: File) -> List<Text?> {
   var places: List<Text?> = ["ship.lightship.vcg"]
-  for tank in file.tanks { places.grow_by(tank.levels.size, none) }
+  for number, tank in file.tanks {
+    places.push(if tank.levels[0].lcg == 0 { "tanks[{number}].levels" } else { none })
+    places.grow_by(tank.levels.size - 1, none)
+  }
+
   for number, entry in file.conditions { places += item_places(entry, "conditions[{number}].") }
   places
 }
@@ -263,9 +267,35 @@ test "the lightship's lcg, and every lcb and lcf, have to be in the middle half 
   }
 }
 
-test "the lcg of an item or a tank is free" (plan: Plan, lcg: Position) {
-  // The first is the lightship's.
-  for source in each_retyped(plan.json(), "lcg", lcg)[1..] { expect verdict(source) == "accepted" }
+test "a tank's centre is free, unless it's all zeros at 0 percent" (
+  plan: Plan,
+  drawn_vcg: Height,
+  drawn_lcg: Position,
+) {
+  source = plan.json()
+  var at = 1  // The first centre is the lightship's.
+  for number, tank in json.decode<File>(source).tanks {
+    for level in tank.levels {
+      for (vcg, lcg) in [(drawn_vcg, drawn_lcg), (0, 0), (0.001, 0), (0, 0.001), (0, -0.001)] {
+        said = verdict(each_retyped(each_retyped(source, "vcg", vcg)[at], "lcg", lcg)[at])
+        if level.percent == 0 and vcg == 0 and lcg == 0 {
+          expect said.contains("\"tanks[{number}].levels\": can't have both a vcg and an lcg of 0")
+        } else {
+          expect said == "accepted"
+        }
+      }
+
+      at += 1
+    }
+  }
+}
+
+test "the lcg of an item is free" (plan: Plan, lcg: Position) {
+  // The lightship's and the tanks' come first.
+  first = 1 + json.decode<File>(plan.json()).tanks.sum(tank => tank.levels.size)
+  for source in each_retyped(plan.json(), "lcg", lcg)[first..] {
+    expect verdict(source) == "accepted"
+  }
 }
 
 test "each draft has to be more than the one before, by 1 m at most" (plan: Plan, drawn: Length) {
