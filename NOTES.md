@@ -29,6 +29,7 @@ None.
     - a hydrostatic row whose `draft` is more than 1 m above that of the row before
     - a `vcg` of 0 in the lightship, or in an item that weighs anything
     - a row whose `mct` is more than its `displacement` × the `lbp` ÷ (100 × its `draft`)
+    - a tank whose 0% level has both a `vcg` and an `lcg` of 0
 
 ## Other rules
 - A tank that a condition doesn't list is empty.

@@ -29,8 +29,8 @@ data TankPlan {
   top: LevelPlan,
 }
   where bottom.inertia > 0
-    or top.inertia > 0
-    or inner.any(level => level is some(found) and found.inertia > 0),
+      or top.inertia > 0
+      or inner.any(level => level is some(found) and found.inertia > 0),
     bottom.vcg > 0 or bottom.lcg > 0
 
 // How far a row of the hydrostatic table is from a straight line. Its draft is from 0.2 to 1 m more

@@ -20,10 +20,13 @@ pub type Inertia = Thousandths where 0 <= it <= 100_000_000
 pub data Level { percent: Percent, vcg: Height, lcg: Position, inertia: Inertia }
 
 // A table that left out some fillings could hide the largest free surface. So could one whose only
-// rows are for an empty and a full tank, where booklets print an inertia of 0.
+// rows are for an empty and a full tank, where booklets print an inertia of 0. They may print zeros
+// for an empty tank's centre too, but a low filling's centre is read from that level.
 pub type Levels = List<Level>
   where covers_all_fillings(it), "must rise from 0 to 100 percent",
-    it.any(level => level.inertia > 0), "must have a level whose inertia is above 0"
+    it.any(level => level.inertia > 0), "must have a level whose inertia is above 0",
+    it[0].vcg != 0 or it[0].lcg != 0,
+    "can't have both a vcg and an lcg of 0 at 0 percent. Give the centre of the tank's bottom"
 
 fn covers_all_fillings(levels: [Level]) -> Bool {
   levels.size >= 2
