@@ -98,6 +98,14 @@ test "a mistake in the search ends with 2" with scenarios {
   })
 }
 
+test "a mistake in the search is shown in the words that were typed" with scenarios {
+  with_booklet(() => {
+    typed = "trim between aft limits and gm >> 1"
+    expect run_command("booklet.json '{typed}'")
+      == refused(2, "expected a name or a value at byte 32: {typed}")
+  })
+}
+
 test "a booklet that's missing or wrong ends with 1" with scenarios {
   with_booklet(() => {
     write_file("empty.json", "\{}")

@@ -81,6 +81,29 @@ test "a search that can't be answered is refused" {
   expect mistake("gm >") == "expected a name or a value at byte 4: gm >"
 }
 
+test "a mistake in or around a range is placed in the search as it was typed" {
+  (typed, problem) = each(
+    ("gm >> 1 and trim between 0 and 1", "expected a name or a value at byte 4"),
+    ("(trim between 0 and 1", "expected a closing parenthesis at byte 21"),
+    ("gm between 0 and 1)", "expected the end at byte 18"),
+    ("gm in trim between 0 and 1", "expected a value at byte 6"),
+    (
+      "gm between 0 and 1 or gm > $`x at byte 30`",
+      "x at byte 30: there's no parameter with that name",
+    ),
+    ("not ".repeat(101) + "gm between 0 and 1", "the filter is nested more than 100 deep"),
+  )
+  expect mistake(typed) == "{problem}: {typed}"
+}
+
+test "a part of the search is quoted as it was typed too" {
+  expect mistake("trim BETWEEN 2.50  and +.1")
+    == "BETWEEN 2.50  and +.1 is empty: put the smaller number first"
+  expect mistake(each("gm.any(kg between 0 and 1)", "gm.any(trim > 0)", "gm . x > 0"))
+    == "gm is a single value, and has no parts"
+  expect mistake("gm.x > 0").starts_with(`there's no field named "gm.x"`)
+}
+
 test "the deepest search that's accepted can be answered" {
   for depth in 0..110 {
     text = "gm < 0 or gm > 0 and not (".repeat(depth) + "gm != 1" + ")".repeat(depth)
