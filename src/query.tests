@@ -3,8 +3,8 @@ import ./barge { ballast, cargo, loaded }
 // Its solid GM is 0.675, and its corrected GM is 0.475. The tank's actual moment would give 0.575.
 fn slack() -> Figures { loaded(cargo(2750), [ballast(25)]) }
 
-fn mistake(text: Str) -> Text {
-  _ = parse(text) catch e { return e.message }
+fn mistake(text: Str, limits: [Limits] = []) -> Text {
+  _ = parse(text, limits) catch e { return e.message }
   "accepted"
 }
 
@@ -114,4 +114,62 @@ test "the deepest search that's accepted can be answered" {
 
     expect query.verdict(slack()) == if depth % 2 == 0 { :passed } else { :failed }
   }
+}
+
+// The rest strings pieces together into searches, most of which have a mistake.
+
+table Span   | typed: Str {
+  named      | "trim between aft limits"
+  short      | "gm between 0 and 1"
+  negated    | "KG not  BETWEEN +.50 and 1e3"
+  spaced_out | "trim      between      -0.0000000 and 1.0000000"
+}
+
+table Other | typed: Str {
+  both      | "and"
+  either    | "or"
+  opposite  | "not"
+  open      | "("
+  close     | ")"
+  field     | "draft"
+  sign      | ">"
+  number    | "1"
+  name_test | "name = 'Å between 0 and 1'"
+  stray     | "≥"
+  parameter | "$x"
+}
+
+type Piece = span(Span) | other(Other)
+
+// Returns a test with no `between` that takes up just as many bytes.
+fn Span.stand_in(self) -> Text { "(gm > 0".pad_end(@typed.size - 1) + ")" }
+
+test "a mistake is reported just as it would be with a plain test in place of each range" (
+  sound: List<Span>,
+  rest: List<Piece>,
+) {
+  var pieces = List<Piece>()
+  for span in sound { pieces.extend([Piece.span(span), :other(:both)]) }
+
+  var typed = "gm > 0 or", plain = "gm > 0 or"
+  for piece in pieces + rest {
+    match piece {
+      :span(span) => {
+        typed.add(" {span.typed}")
+        plain.add(" {span.stand_in()}")
+      }
+      :other(other) => {
+        typed.add(" {other.typed}")
+        plain.add(" {other.typed}")
+      }
+    }
+  }
+
+  said = mistake(typed, [Limits { field: :trim, name: "aft", min: 0, max: 1.5 }])
+  _ = filters.parse(plain) catch e {
+    expect said == "{e.public_message()}: {typed}"
+    return
+  }
+
+  expect said == mistake(plain)
 }
