@@ -30,6 +30,7 @@ None.
     - a `vcg` of 0 in the lightship, or in an item that weighs anything
     - a row whose `mct` is more than its `displacement` × the `lbp` ÷ (100 × its `draft`)
     - a tank whose 0% level has both a `vcg` and an `lcg` of 0
+16. A message never quotes a search that I didn't type, and any position counts in what I typed.
 
 ## Other rules
 - A tank that a condition doesn't list is empty.
@@ -65,6 +66,9 @@ None.
 - An item that weighs nothing needs no centres.
 - A search is refused if it names an unknown field, compares text with a number, tests for `null`,
   has an empty list, or has a `between` whose larger number comes first.
+- A `between` that stands where no test can is reported at the start of its field. In a message, a
+  control character or a byte that isn't UTF-8 is shown as an escape, such as `\x0a`, and a field
+  may be called by its full name, such as `gm_corrected` for `GM`.
 - A number in a comparison is written as `0.35`, and `.35` or `+0.35` is refused. `between` takes
   all three.
 - `not` binds tighter than `and`, and `and` tighter than `or`. So `a or b and c` is

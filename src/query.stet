@@ -1,8 +1,9 @@
 // A search that the user typed, and its verdict on a loading condition.
 import decimal { Unbounded }
 import filters { Filter, Operand, Value }
+import system
 import ./fields { Field, Mistake }
-import ./ranges { Limits }
+import ./ranges { Expanded, Limits }
 import ./stability { Figures }
 
 // Only `parse` makes one, so its filter names only known fields, and compares like with like.
@@ -28,18 +29,34 @@ spec fn stands_for(operand: Operand, field: Field) -> Bool {
 
 pub fn parse(typed: Str, limits: [Limits] = []) -> Query fails Mistake {
   if typed.is_blank() { fail Mistake { message: "the search is blank" } }
-  text = ranges.expand(typed, limits)
+  expanded = ranges.expand(typed, limits)
+  filter = filters.parse(expanded.text) catch e {
+    fail Mistake { message: "{with_typed_position(e.public_message(), typed, expanded)}: {typed}" }
+  }
 
-  // The parser's position is in the expanded text, so that's the one to show.
-  filter = filters.parse(text) catch e { fail Mistake { message: "{e.public_message()}: {text}" } }
   paths = filter.paths()
     else fail Mistake { message: "the search is nested too deeply, or has a ^ before a field" }
 
-  for path in paths { _ = fields.named(path.join(".")) }
+  for path in paths {
+    // The x in `gm.any(x > 0)` has the path gm.x, which wasn't typed. `check` refuses that search.
+    name = path.join(".")
+    if path.size == 1 or typed.contains(name) { _ = fields.named(name) }
+  }
+
   check(filter)
 
   // `paths` has these fields too, but it has no claims, so a proof can't tell that it has them all.
   Query { filter, asked: without_repeats(fields_in(filter)) }
+}
+
+// The parser gives a position only at the end of its message, and counts it in the expanded text.
+fn with_typed_position(message: Str, typed: Str, expanded: Expanded) -> Text {
+  (problem, position) = message.cut_text(" at byte ")
+  offset = position?.to_int() else return message
+
+  // A typed byte that isn't UTF-8 reaches the program as an escape of four bytes.
+  before = system.raw_name_bytes(typed[..expanded.typed_offset(offset)])
+  "{problem} at byte {before.size}"
 }
 
 // Returns the fields in the order that they're named, with repeats.

@@ -96,6 +96,11 @@ test "a mistake in or around a range is placed in the search as it was typed" {
   expect mistake(typed) == "{problem}: {typed}"
 }
 
+test "a typed byte that isn't UTF-8 counts as one" {
+  typed = system.decode_file_name(concat(["name = '", [0xc5], "lesund' or gm >> 1"]))
+  expect mistake(typed) == "expected a name or a value at byte 24: {typed}"
+}
+
 test "a part of the search is quoted as it was typed too" {
   expect mistake("trim BETWEEN 2.50  and +.1")
     == "BETWEEN 2.50  and +.1 is empty: put the smaller number first"

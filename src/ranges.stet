@@ -47,11 +47,23 @@ fn skip_quoted(edit input: scan.Scanner, quote: Char) {
   }
 }
 
+// A search with its ranges written out. It's for the parser, and isn't to be shown to the user.
+pub type Expanded { pub readonly text: Text, rewrites: List<Rewrite> }
+
+// Where one range is in the expanded text, and where it was in the search.
+type Rewrite { start: Size, end: Size, typed_start: Size, typed_end: Size }
+
+// Returns where a byte of the expanded text was typed. All of a range counts as its start.
+pub fn Expanded.typed_offset(self, offset: Int) -> Int {
+  latest = @rewrites.last_where(rewrite => rewrite.start <= offset) else return offset
+  if offset < latest.end { latest.typed_start } else { latest.typed_end + offset - latest.end }
+}
+
 // Rewrites each `FIELD between A and B` and `FIELD between NAME limits`, which may have a `not`
 // before `between`. The rest of the text is kept as it was typed.
-pub fn expand(text: Str, known: [Limits]) -> Text fails Mistake {
+pub fn expand(text: Str, known: [Limits]) -> Expanded fails Mistake {
   tokens = tokens_of(text)
-  var expanded = "", copied_to = 0, at = 0
+  var expanded = "", rewrites = List<Rewrite>(), copied_to = 0, at = 0
   while at < tokens.size {
     is_negated = has_keyword(tokens, at + 1, "not")
     between_at = if is_negated { at + 2 } else { at + 1 }
@@ -62,7 +74,17 @@ pub fn expand(text: Str, known: [Limits]) -> Text fails Mistake {
 
     field = fields.named(tokens[at].text)
     range = read_range(field, tokens[between_at + 1..], known)
-    expanded.add(text[copied_to..tokens[at].start])
+    typed_start = tokens[at].start
+    at = between_at + 1 + range.token_count
+    typed_end = tokens[at - 1].end()
+    if range.min.compare(range.max) > 0 {
+      fail Mistake {
+        message: "{text[tokens[between_at].start..typed_end]} is empty: put the smaller number first",
+      }
+    }
+
+    expanded.add(text[copied_to..typed_start])
+    start = expanded.size
     expanded.add(
       if is_negated {
         "({field.name} < {range.min} or {field.name} > {range.max})"
@@ -70,11 +92,11 @@ pub fn expand(text: Str, known: [Limits]) -> Text fails Mistake {
         "({field.name} >= {range.min} and {field.name} <= {range.max})"
       }
     )
-    at = between_at + 1 + range.token_count
-    copied_to = tokens[at - 1].end()
+    rewrites.push(Rewrite { start, end: expanded.size, typed_start, typed_end })
+    copied_to = typed_end
   }
 
-  expanded + text[copied_to..]
+  Expanded { text: expanded + text[copied_to..], rewrites }
 }
 
 fn has_keyword(tokens: [Token], at: Int, keyword: Str) -> Bool {
@@ -93,10 +115,6 @@ fn read_range(field: Field, tokens: [Token], known: [Limits]) -> Range fails Mis
       and word.is_keyword("and")
       and Unbounded.read(first.text) is some(min)
       and Unbounded.read(last.text) is some(max) {
-    if min.compare(max) > 0 {
-      fail Mistake { message: "between {min} and {max} is empty: put the smaller number first" }
-    }
-
     return Range { min, max, token_count: 3 }
   }
 

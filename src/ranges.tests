@@ -4,7 +4,7 @@ const known: List<Limits> = [
 ]
 
 fn outcome(text: Str) -> Text {
-  expand(text, known) catch e { e.message }
+  expand(text, known).text catch e { e.message }
 }
 
 test "named limits are the booklet's, for that field" {
