@@ -1,5 +1,5 @@
 import ./hydrostatics { TrimMoment }
-import ./plans { Plan }
+import ./recipes { Recipe }
 import ./units { Height, Kind, Metres, Position, TonneMetres }
 
 const sample = """
@@ -216,36 +216,36 @@ fn expect_vcg_verdict(said: Str, figure: Metres, place: Text?) {
   }
 }
 
-test "no vcg is below the keel, and no solid weight's is on it" (plan: Plan, vcg: Position) {
-  places = places_that_refuse_0(json.decode<File>(plan.json()))
+test "no vcg is below the keel, and no solid weight's is on it" (recipe: Recipe, vcg: Position) {
+  places = places_that_refuse_0(json.decode<File>(recipe.json()))
   for figure in [vcg, 0.001, 0, -0.001] {
-    for at, source in each_retyped(plan.json(), "vcg", figure) {
+    for at, source in each_retyped(recipe.json(), "vcg", figure) {
       expect_vcg_verdict(verdict(source), figure, places[at])
     }
   }
 }
 
-test "the vcgs in a user's plan are held to the same rule" (plan: Plan, vcg: Position) {
-  contents = read(plan.json())
-  mine = plan.condition_json(0)
-  places = item_places(json.decode<ConditionEntry>(mine), prefix: "")
+test "the vcgs in a user's plan are held to the same rule" (recipe: Recipe, vcg: Position) {
+  contents = read(recipe.json())
+  plan = recipe.condition_json(0)
+  places = item_places(json.decode<ConditionEntry>(plan), prefix: "")
   for figure in [vcg, 0.001, 0, -0.001] {
-    for at, source in each_retyped(mine, "vcg", figure) {
+    for at, source in each_retyped(plan, "vcg", figure) {
       expect_vcg_verdict(plan_verdict(contents, source), figure, places[at])
     }
   }
 }
 
-// With any such lbp, a plan's own centres are in the middle half of the ship.
-type PlanLength = Metres where 70 <= it <= 160
+// With any such lbp, a recipe's own centres are in the middle half of the ship.
+type RecipeLength = Metres where 70 <= it <= 160
 type Distance = Metres where -2000 <= it <= 2000
 
 test "the lightship's lcg, and every lcb and lcf, have to be in the middle half of the lbp" (
-  plan: Plan,
-  lbp: PlanLength,
+  recipe: Recipe,
+  lbp: RecipeLength,
   drawn: Distance,
 ) {
-  source = each_retyped(plan.json(), "lbp", lbp)[0]
+  source = each_retyped(recipe.json(), "lbp", lbp)[0]
   aftmost = Metres.units(lbp.units.ceil_div(4))
   foremost = Metres.units((3 * lbp.units).floor_div(4))
   for figure in [drawn, 0, aftmost - 0.001, aftmost, foremost, foremost + 0.001] {
@@ -268,11 +268,11 @@ test "the lightship's lcg, and every lcb and lcf, have to be in the middle half 
 }
 
 test "a tank's centre is free, unless it's all zeros at 0 percent" (
-  plan: Plan,
+  recipe: Recipe,
   drawn_vcg: Height,
   drawn_lcg: Position,
 ) {
-  source = plan.json()
+  source = recipe.json()
   var at = 1  // The first centre is the lightship's.
   for number, tank in json.decode<File>(source).tanks {
     for level in tank.levels {
@@ -290,16 +290,19 @@ test "a tank's centre is free, unless it's all zeros at 0 percent" (
   }
 }
 
-test "the lcg of an item is free" (plan: Plan, lcg: Position) {
+test "the lcg of an item is free" (recipe: Recipe, lcg: Position) {
   // The lightship's and the tanks' come first.
-  first = 1 + json.decode<File>(plan.json()).tanks.sum(tank => tank.levels.size)
-  for source in each_retyped(plan.json(), "lcg", lcg)[first..] {
+  first = 1 + json.decode<File>(recipe.json()).tanks.sum(tank => tank.levels.size)
+  for source in each_retyped(recipe.json(), "lcg", lcg)[first..] {
     expect verdict(source) == "accepted"
   }
 }
 
-test "each draft has to be more than the one before, by 1 m at most" (plan: Plan, drawn: Length) {
-  source = plan.json()
+test "each draft has to be more than the one before, by 1 m at most" (
+  recipe: Recipe,
+  drawn: Length,
+) {
+  source = recipe.json()
   drafts = json.decode<File>(source).ship.hydrostatics.map(row => row.draft)
   for at, draft in drafts {
     var figures: List<Metres> = [drawn, draft.div(10, :ceiling), draft * 10]
@@ -326,11 +329,11 @@ test "each draft has to be more than the one before, by 1 m at most" (plan: Plan
 }
 
 test "each mct has to be within its own row's limit, which one per metre isn't" (
-  plan: Plan,
-  lbp: PlanLength,
+  recipe: Recipe,
+  lbp: RecipeLength,
   drawn: TrimMoment,
 ) {
-  source = each_retyped(plan.json(), "lbp", lbp)[0]
+  source = each_retyped(recipe.json(), "lbp", lbp)[0]
   for at, row in json.decode<File>(source).ship.hydrostatics {
     problem = "\"ship.hydrostatics[{at}].mct\": must be per centimetre"
     expect verdict(each_retyped(source, "mct", row.mct * 100)[at]).starts_with(problem)

@@ -1,7 +1,7 @@
 // These tests run the real main on a simulated machine.
 import server/scenarios { CommandResult, run_command, start_command, write_file }
-import ./plans { ConditionPlan, Plan }
-import ./reports { Mine, Order }
+import ./recipes { ConditionRecipe, Recipe }
+import ./reports { Order, Plan }
 import ./searches { Cells, Search }
 import ./units { Metres, Tonnes }
 
@@ -925,7 +925,7 @@ test "a booklet that's just short of each of those slips is accepted" with scena
   })
 }
 
-// The rest compares the command with the models in plans.tests, searches.tests and reports.tests.
+// The rest compares the command with the models in recipes.tests, searches.tests and reports.tests.
 
 const every_column = "name,deadweight,cargo,ballast,fuel,draft_max,lcg,kg,free_surface_moment,"
   + "free_surface_correction,slack_tanks"
@@ -935,24 +935,24 @@ fn cells(line: Str) -> List<Text> {
 }
 
 // Saves the booklet, and returns each condition's printed cells by heading, in the booklet's order.
-fn listed_cells(plan: Plan) -> List<Cells> {
-  write_file("booklet.json", plan.json())
+fn listed_cells(recipe: Recipe) -> List<Cells> {
+  write_file("booklet.json", recipe.json())
   result = run_command("booklet.json --sort {every_column}")
   expect result.exit_code == 0 and result.stderr == ""
   table_rows = result.stdout.lines()[3..].filter(line => not line.starts_with("  ")).map(cells)
   headings = table_rows[0]
-  expect table_rows.size == 1 + plan.conditions.size and headings.size == 18
+  expect table_rows.size == 1 + recipe.conditions.size and headings.size == 18
 
-  List.filled_by(plan.conditions.size, at => {
-    row = table_rows.first_where(row => row[0] == plan.name(at)) else panic("a row is missing")
+  List.filled_by(recipe.conditions.size, at => {
+    row = table_rows.first_where(row => row[0] == recipe.name(at)) else panic("a row is missing")
     Map.of_pairs(List.filled_by(headings.size, column => (headings[column], row[column])))
   })
 }
 
-test "the figures are the textbook's, to a few millimetres" (plan: Plan) with scenarios {
+test "the figures are the textbook's, to a few millimetres" (recipe: Recipe) with scenarios {
   with_booklet(() => {
-    for at, row in listed_cells(plan) {
-      exact = plan.figures(at)
+    for at, row in listed_cells(recipe) {
+      exact = recipe.figures(at)
       for heading, cell in row {
         if heading == "name" { continue }
         expect (cell == "?") == not exact.has(heading)
@@ -979,72 +979,72 @@ fn report_lines(arguments: Str) -> List<Text> {
   })
 }
 
-test "every line of a listing is the model's" (plan: Plan, asked_order: Order) with scenarios {
+test "every line of a listing is the model's" (recipe: Recipe, asked_order: Order) with scenarios {
   with_booklet(() => {
-    rows = listed_cells(plan)
-    expect report_lines(asked_order.option(rows[0])) == reports.listing(plan, rows, asked_order)
+    rows = listed_cells(recipe)
+    expect report_lines(asked_order.option(rows[0])) == reports.listing(recipe, rows, asked_order)
   })
 }
 
 test "every line of a search's report is the model's" (
-  plan: Plan,
+  recipe: Recipe,
   asked: Search,
   asked_order: Order,
 ) with scenarios {
   with_booklet(() => {
-    rows = listed_cells(plan)
+    rows = listed_cells(recipe)
     typed = asked.outcome(rows[0], rows).typed
     expect report_lines("'{typed}' {asked_order.option(rows[0])}")
-      == reports.findings(plan, rows, asked, asked_order)
+      == reports.findings(recipe, rows, asked, asked_order)
   })
 }
 
 // Saves the booklet and the user's plan, which is a copy of the first condition if none was drawn.
 // The model starts from what's printed with no --plan, both for the conditions and for the plan,
 // which is listed as a condition of another booklet. So --plan can't change a figure unseen.
-fn save_with_plan(plan: Plan, drawn: ConditionPlan?) -> (Mine, List<Cells>) {
-  var with_mine = plan
-  if drawn is some(condition) { with_mine.conditions[0] = condition }
-  write_file("mine.json", with_mine.condition_json(0))
-  mine = Mine { booklet: with_mine, row: listed_cells(with_mine)[0] }
-  rows = listed_cells(plan)
-  (mine, List.filled_by(rows.size, at => mine.compared(plan, at, rows[at])))
+fn save_with_plan(recipe: Recipe, drawn: ConditionRecipe?) -> (Plan, List<Cells>) {
+  var with_plan = recipe
+  if drawn is some(condition) { with_plan.conditions[0] = condition }
+  write_file("mine.json", with_plan.condition_json(0))
+  plan = Plan { booklet: with_plan, row: listed_cells(with_plan)[0] }
+  rows = listed_cells(recipe)
+  (plan, List.filled_by(rows.size, at => plan.compared(recipe, at, rows[at])))
 }
 
 test "every line of a listing with a plan is the model's" (
-  plan: Plan,
-  drawn: ConditionPlan?,
+  recipe: Recipe,
+  drawn: ConditionRecipe?,
   asked_order: Order,
 ) with scenarios {
   with_booklet(() => {
-    (mine, rows) = save_with_plan(plan, drawn)
+    (plan, rows) = save_with_plan(recipe, drawn)
     expect report_lines("--plan mine.json {asked_order.option(rows[0])}")
-      == reports.listing(plan, rows, asked_order, mine)
+      == reports.listing(recipe, rows, asked_order, plan)
   })
 }
 
 test "every line of a search's report with a plan is the model's" (
-  plan: Plan,
-  drawn: ConditionPlan?,
+  recipe: Recipe,
+  drawn: ConditionRecipe?,
   asked: Search,
   asked_order: Order,
 ) with scenarios {
   with_booklet(() => {
-    (mine, rows) = save_with_plan(plan, drawn)
+    (plan, rows) = save_with_plan(recipe, drawn)
     typed = asked.outcome(rows[0], rows).typed
     expect report_lines("'{typed}' --plan mine.json {asked_order.option(rows[0])}")
-      == reports.findings(plan, rows, asked, asked_order, mine)
+      == reports.findings(recipe, rows, asked, asked_order, plan)
   })
 }
 
 fn tonnes(text: Str) -> Tonnes { Tonnes.read(text) else panic("{text} isn't a weight") }
 
 test "a change line adds up to the difference in the printed displacements" (
-  plan: Plan,
-  drawn: ConditionPlan,
+  recipe: Recipe,
+  drawn: ConditionRecipe,
 ) with scenarios {
   with_booklet(() => {
-    _ = save_with_plan(plan, drawn)
+    _ = save_with_plan(recipe, drawn)
     lines = report_lines("--plan mine.json")
     displacements = lines
       .filter(line => line.contains(" | ") and not line.starts_with("name"))
@@ -1062,13 +1062,13 @@ test "a change line adds up to the difference in the printed displacements" (
 }
 
 test "a plan doesn't change what a search of the old fields says of any condition" (
-  plan: Plan,
-  drawn: ConditionPlan,
+  recipe: Recipe,
+  drawn: ConditionRecipe,
   asked: Search,
 ) with scenarios {
   with_booklet(() => {
-    _ = save_with_plan(plan, drawn)
-    rows = listed_cells(plan)
+    _ = save_with_plan(recipe, drawn)
+    rows = listed_cells(recipe)
     arguments = "'{asked.outcome(rows[0], rows).typed}' --sort name"
     with_plan = report_lines("{arguments} --plan mine.json")
 

@@ -1,6 +1,6 @@
 // A model of the whole report, given each condition's cells. It calls nothing of the program's.
 // Cells are joined by " | ", since the files in test/ check how they line up.
-import ./plans { Plan }
+import ./recipes { Recipe }
 import ./searches { Cells, Figure, Search, Word }
 
 const legend = "Weights are in tonnes and lengths in metres. Trim is positive by the stern."
@@ -51,11 +51,11 @@ fn Order.headings(self, row: Cells) -> List<Text> {
 }
 
 // The user's plan is the first condition of `booklet`, and `row` has the cells that it gets there.
-pub data Mine { booklet: Plan, row: Cells }
+pub data Plan { booklet: Recipe, row: Cells }
 
 const compared_figures: List<Figure> = [:draft_fwd, :draft_aft, :gm_corrected]
 
-fn Mine.difference(self, figure: Figure, row: Cells) -> Int? {
+fn Plan.difference(self, figure: Figure, row: Cells) -> Int? {
   (try figure.in_row(@row)) - (try figure.in_row(row))
 }
 
@@ -66,11 +66,11 @@ fn plus(number: Int) -> Str {
 }
 
 // Returns a condition's cells with the two that compare it with the plan.
-pub fn Mine.compared(self, plan: Plan, at: Int, row: Cells) -> Cells {
+pub fn Plan.compared(self, recipe: Recipe, at: Int, row: Cells) -> Cells {
   known = compared_figures.filter_map(figure => @difference(figure, row))
   var kilograms = 0
   planned = @booklet.parts(0)
-  for position, part in plan.parts(at) {
+  for position, part in recipe.parts(at) {
     kilograms += (planned[position].kilograms - part.kilograms).abs()
   }
 
@@ -80,14 +80,14 @@ pub fn Mine.compared(self, plan: Plan, at: Int, row: Cells) -> Cells {
   cells
 }
 
-fn Mine.lines_under(self, plan: Plan, at: Int, row: Cells) -> List<Text> {
+fn Plan.lines_under(self, recipe: Recipe, at: Int, row: Cells) -> List<Text> {
   differences = compared_figures.map(figure => {
     "{figure.name} {@difference(figure, row).map(length => "{plus(length)}{cell(length)}") else "?"}"
   })
 
   var changes = List<Text>()
   planned = @booklet.parts(0)
-  for position, part in plan.parts(at) {
+  for position, part in recipe.parts(at) {
     if part == planned[position] { continue }
     added = planned[position].kilograms - part.kilograms
     weight = "{plus(added)}{F64(added) / 1000} t"
@@ -104,38 +104,38 @@ fn Mine.lines_under(self, plan: Plan, at: Int, row: Cells) -> List<Text> {
   ]
 }
 
-fn Mine.section(self, notes: List<Text>) -> List<Text> {
+fn Plan.section(self, notes: List<Text>) -> List<Text> {
   usual = Order { keys: [none, none, none] }
   heading: List<Text> = ["", "PLAN", usual.headings(@row).join(" | ")]
-  heading + entry(@booklet, 0, @row, usual, notes, mine: none)
+  heading + entry(@booklet, 0, @row, usual, notes, plan: none)
 }
 
 fn entry(
-  plan: Plan,
+  recipe: Recipe,
   at: Int,
   row: Cells,
   order: Order,
   notes: List<Text>,
-  mine: Mine?,
+  plan: Plan?,
 ) -> List<Text> {
   slack =
-    plan.slack_tanks(at).map(tank => { "{tank.name} at {tank.percent}% (max {tank.moment} t·m)" })
+    recipe.slack_tanks(at).map(tank => { "{tank.name} at {tank.percent}% (max {tank.moment} t·m)" })
 
   var lines: List<Text> = [order.headings(row).map(heading => row[heading]).join(" | ")]
   for note in notes { lines.push("  {note}") }
-  for gap in plan.gaps(at) { lines.push("  gap:    {gap}") }
+  for gap in recipe.gaps(at) { lines.push("  gap:    {gap}") }
   lines.push("  slack:  {if slack.is_empty() { "none" } else { slack.join(", ") }}")
-  if mine is some(given) { lines += given.lines_under(plan, at, row) }
+  if plan is some(given) { lines += given.lines_under(recipe, at, row) }
   lines
 }
 
-pub fn listing(plan: Plan, rows: [Cells], order: Order, mine: Mine? = none) -> List<Text> {
+pub fn listing(recipe: Recipe, rows: [Cells], order: Order, plan: Plan? = none) -> List<Text> {
   var lines: List<Text> = ["M: 4 conditions", legend]
-  if mine is some(given) { lines += given.section([]) }
+  if plan is some(given) { lines += given.section([]) }
   lines.push("")
-  if mine is not none { lines.push("CONDITIONS") }
+  if plan is not none { lines.push("CONDITIONS") }
   lines.push(order.headings(rows[0]).join(" | "))
-  for at in order.positions(rows) { lines += entry(plan, at, rows[at], order, [], mine) }
+  for at in order.positions(rows) { lines += entry(recipe, at, rows[at], order, [], plan) }
   lines
 }
 
@@ -150,16 +150,16 @@ fn verdict(search: Search, row: Cells, rows: [Cells]) -> Text {
 }
 
 pub fn findings(
-  plan: Plan,
+  recipe: Recipe,
   rows: [Cells],
   search: Search,
   order: Order,
-  mine: Mine? = none,
+  plan: Plan? = none,
 ) -> List<Text> {
   var matches = List<List<Text>>(), undecided = List<List<Text>>()
   for at in order.positions(rows) {
     note = verdict(search, rows[at], rows)
-    listed = entry(plan, at, rows[at], order, [note], mine)
+    listed = entry(recipe, at, rows[at], order, [note], plan)
     if note.starts_with("lacks:") {
       undecided.push(listed)
     } else if note.starts_with("passed:") {
@@ -169,7 +169,7 @@ pub fn findings(
 
   found = "{matches.size} match{if matches.size == 1 { "" } else { "es" }}"
   var lines: List<Text> = ["M: {found} and {undecided.size} undecided, of 4 conditions", legend]
-  if mine is some(given) {
+  if plan is some(given) {
     lines += given.section([verdict(search, given.compared(given.booklet, 0, given.row), rows)])
   }
 

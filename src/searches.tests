@@ -1,6 +1,6 @@
 // Generated searches, and a model of what they find and why. It works on the cells that the report
 // prints for a condition, and calls nothing of the program's.
-import ./plans { Stage }
+import ./recipes { Stage }
 
 // A condition's cells, by heading. A figure that it lacks is "?".
 pub type Cells = Map<Text, Text>
@@ -77,7 +77,7 @@ pub type Search =
   | number_first(Number, Relation, Word)
   | two_fields(Word, Relation, Word)
   | between(Word, Number, Number, is_negated: Bool)
-  | within_limits(plans.Limits, is_negated: Bool)
+  | within_limits(recipes.Limits, is_negated: Bool)
   | one_of(Word, Number, Number, is_negated: Bool)
   | named(NameTest, Stage)
   | both(Search, Search)

@@ -1,6 +1,5 @@
-// Generated booklets, and a model of their figures. It's written from the spec and the textbook
-// formulas, in floats, and calls nothing of the program's. A Plan here is the recipe for a whole
-// booklet. The plan that a user gives with --plan is a Mine, in reports.tests.
+// Recipes for generated booklets, and a model of their figures. It's written from the spec and the
+// textbook formulas, in floats, and calls nothing of the program's.
 
 type Tenths = Int where 0 <= it <= 100
 type Amount = Int where 0 <= it <= 2000
@@ -17,16 +16,16 @@ table Liquid  | density: Int {  // in kg/m³
   diesel      | 847
 }
 
-data LevelPlan { vcg: Tenths, lcg: Tenths, inertia: Amount }
+data LevelRecipe { vcg: Tenths, lcg: Tenths, inertia: Amount }
 
 // Its table has two to five levels.
-data TankPlan {
+data TankRecipe {
   kind: Kind,
   capacity: Hundreds,
   liquid: Liquid,
-  bottom: LevelPlan,
-  inner: [LevelPlan?; 3],
-  top: LevelPlan,
+  bottom: LevelRecipe,
+  inner: [LevelRecipe?; 3],
+  top: LevelRecipe,
 }
   where bottom.inertia > 0
       or top.inertia > 0
@@ -35,7 +34,7 @@ data TankPlan {
 
 // How far a row of the hydrostatic table is from a straight line. Its draft is from 0.2 to 1 m more
 // than the row before's.
-data RowPlan { draft: Offset, km: Offset, lcb: Offset, lcf: Offset, mct: Offset }
+data RowRecipe { draft: Offset, km: Offset, lcb: Offset, lcf: Offset, mct: Offset }
 
 // Most weights are near an end, where rounding the percent could lose a free surface.
 type Few = Int where 0 <= it <= 120
@@ -43,12 +42,12 @@ type Kilograms = Int where 0 <= it <= 820_000  // the most that any tank holds
 type Weighing = anywhere(Kilograms) | above_empty(Few) | below_full(Few)
 
 type Fill = unlisted | empty | pressed | whole(Tenths) | part(Hundredths) | weighed(Weighing)
-data FillPlan { fill: Fill, liquid: Liquid? }
+data FillRecipe { fill: Fill, liquid: Liquid? }
 
 // Most items have both centres, or most conditions would be undecided.
 type Centres = both | also_both | both_again | no_vcg | no_lcg | neither
 
-data ItemPlan { kind: ItemKind, weight: Amount, vcg: Tenths, lcg: Tenths, centres: Centres }
+data ItemRecipe { kind: ItemKind, weight: Amount, vcg: Tenths, lcg: Tenths, centres: Centres }
   where weight == 0 or vcg > 0
 
 pub table Stage   | text: Str {
@@ -57,21 +56,21 @@ pub table Stage   | text: Str {
   departure       | "Departure"
 }
 
-pub data ConditionPlan {
+pub data ConditionRecipe {
   stage: Stage,
-  items: [ItemPlan?; 3],
-  fills: [FillPlan; 3],
+  items: [ItemRecipe?; 3],
+  fills: [FillRecipe; 3],
   lists_last_tank_first: Bool,
 }
 
 // Its hydrostatic table has two to five rows. A light ship is below the first of them.
-pub data Plan {
+pub data Recipe {
   is_light: Bool,
-  first_row: RowPlan,
-  inner_rows: [RowPlan?; 3],
-  last_row: RowPlan,
-  tanks: [TankPlan; 3],
-  conditions: [ConditionPlan; 4],
+  first_row: RowRecipe,
+  inner_rows: [RowRecipe?; 3],
+  last_row: RowRecipe,
+  tanks: [TankRecipe; 3],
+  conditions: [ConditionRecipe; 4],
 }
 
 // Every booklet has these. The ends are in thousandths.
@@ -82,18 +81,18 @@ pub table Limits | field: Str     | label: Str | min: Int | max: Int {
   comfortable    | "gm_corrected" | "comfort"  | 500      | 2000
 }
 
-pub fn Plan.name(self, at: Size) -> Text { "{@conditions[at].stage.text} {9 - at}" }
+pub fn Recipe.name(self, at: Size) -> Text { "{@conditions[at].stage.text} {9 - at}" }
 
-fn Plan.lightship(self) -> Int {
+fn Recipe.lightship(self) -> Int {
   if @is_light { 1500 } else { 2000 }
 }
 
 // Returns each row's displacement, draft, km, lcb, lcf and mct.
-fn Plan.hydrostatics(self) -> List<List<F64>> {
-  plans = [some(@first_row), @inner_rows[0], @inner_rows[1], @inner_rows[2], some(@last_row)]
+fn Recipe.hydrostatics(self) -> List<List<F64>> {
+  recipes = [some(@first_row), @inner_rows[0], @inner_rows[1], @inner_rows[2], some(@last_row)]
   var rows = List<List<F64>>(), draft = 1400
   for at, weight in [2000, 2900, 3700, 5000, 6000] {
-    row = plans[at] else continue
+    row = recipes[at] else continue
     above = weight - 2000
     draft += 600 + 20 * row.draft
     thousandths = [
@@ -111,8 +110,8 @@ fn Plan.hydrostatics(self) -> List<List<F64>> {
 }
 
 // Returns each level with its percent.
-fn TankPlan.levels(self) -> List<(Int, LevelPlan)> {
-  var levels: List<(Int, LevelPlan)> = [(0, @bottom)]
+fn TankRecipe.levels(self) -> List<(Int, LevelRecipe)> {
+  var levels: List<(Int, LevelRecipe)> = [(0, @bottom)]
   for at, percent in [7, 50, 85] {
     if @inner[at] is some(level) { levels.push((percent, level)) }
   }
@@ -120,7 +119,7 @@ fn TankPlan.levels(self) -> List<(Int, LevelPlan)> {
   levels + [(100, @top)]
 }
 
-fn TankPlan.full_kilograms(self, filling: FillPlan) -> Int {
+fn TankRecipe.full_kilograms(self, filling: FillRecipe) -> Int {
   100 * @capacity * (filling.liquid else @liquid).density
 }
 
@@ -141,7 +140,7 @@ fn nearest_hundredths(kilograms: Int, full: Int) -> Int {
     else panic("one of the two is allowed")
 }
 
-fn TankPlan.hundredths(self, filling: FillPlan) -> Int {
+fn TankRecipe.hundredths(self, filling: FillRecipe) -> Int {
   full = @full_kilograms(filling)
   match filling.fill {
     :unlisted | :empty => 0
@@ -152,23 +151,23 @@ fn TankPlan.hundredths(self, filling: FillPlan) -> Int {
   }
 }
 
-fn TankPlan.kilograms(self, filling: FillPlan) -> Int {
+fn TankRecipe.kilograms(self, filling: FillRecipe) -> Int {
   full = @full_kilograms(filling)
   if filling.fill is :weighed(weighing) { return weighing.kilograms(full) }
   full.mul_div(@hundredths(filling), 10_000, :half_even) else panic("it's small")
 }
 
-fn ItemPlan.has_vcg(self) -> Bool { @centres is not :no_vcg | :neither }
-fn ItemPlan.has_lcg(self) -> Bool { @centres is not :no_lcg | :neither }
+fn ItemRecipe.has_vcg(self) -> Bool { @centres is not :no_vcg | :neither }
+fn ItemRecipe.has_lcg(self) -> Bool { @centres is not :no_lcg | :neither }
 
-fn ConditionPlan.listed_tanks(self) -> List<Size> {
+fn ConditionRecipe.listed_tanks(self) -> List<Size> {
   order: List<Size> = if @lists_last_tank_first { [2, 1, 0] } else { [0, 1, 2] }
   order.filter(at => @fills[at].fill is not :unlisted)
 }
 
 fn object(members: [Text]) -> Text { "\{{members.join(", ").replace("'", "\"")}}" }
 
-fn TankPlan.json(self, name: Str) -> Text {
+fn TankRecipe.json(self, name: Str) -> Text {
   levels = @levels().map(((percent, level)) => object([
     "'percent': {percent}, 'vcg': {F64(level.vcg) / 10}",
     "'lcg': {level.lcg}, 'inertia': {level.inertia}",
@@ -179,7 +178,7 @@ fn TankPlan.json(self, name: Str) -> Text {
   ])
 }
 
-fn ConditionPlan.json(self, name: Str, tanks: [TankPlan]) -> Text {
+fn ConditionRecipe.json(self, name: Str, tanks: [TankRecipe]) -> Text {
   var items = List<Text>()
   for at, maybe in @items {
     item = maybe else continue
@@ -207,9 +206,9 @@ fn ConditionPlan.json(self, name: Str, tanks: [TankPlan]) -> Text {
   object(["'name': '{name}', 'items': [{items.join(", ")}], 'tanks': [{fills.join(", ")}]"])
 }
 
-pub fn Plan.condition_json(self, at: Size) -> Text { @conditions[at].json(@name(at), @tanks) }
+pub fn Recipe.condition_json(self, at: Size) -> Text { @conditions[at].json(@name(at), @tanks) }
 
-pub fn Plan.json(self) -> Text {
+pub fn Recipe.json(self) -> Text {
   rows = @hydrostatics().map(row => object([
     "'displacement': {row[0]}, 'draft': {row[1]}, 'km': {row[2]}",
     "'lcb': {row[3]}, 'lcf': {row[4]}, 'mct': {row[5]}",
@@ -233,7 +232,7 @@ pub fn Plan.json(self) -> Text {
 data Load { kind: Kind, weight: F64, vcg: F64?, lcg: F64? }
 
 // As NOTES.md says, the weight is rounded to a kilogram, and the vcg up to a millimetre.
-fn TankPlan.contents(self, filling: FillPlan) -> Load {
+fn TankRecipe.contents(self, filling: FillRecipe) -> Load {
   filled = @hundredths(filling)
   levels = @levels()
   next = levels.find_where(((percent, _)) => percent > 0 and 100 * percent >= filled)
@@ -252,7 +251,7 @@ fn TankPlan.contents(self, filling: FillPlan) -> Load {
 
 pub data Slack { name: Text, percent: F64, moment: F64 }
 
-pub fn Plan.slack_tanks(self, at: Size) -> List<Slack> {
+pub fn Recipe.slack_tanks(self, at: Size) -> List<Slack> {
   var slack = List<Slack>()
   for tank in @conditions[at].listed_tanks() {
     filling = @conditions[at].fills[tank]
@@ -270,7 +269,7 @@ pub fn Plan.slack_tanks(self, at: Size) -> List<Slack> {
   slack
 }
 
-fn Plan.loads(self, condition: ConditionPlan) -> List<Load> {
+fn Recipe.loads(self, condition: ConditionRecipe) -> List<Load> {
   var loads: List<Load> = [Load { kind: :other, weight: F64(@lightship()), vcg: 6, lcg: 47 }]
   for maybe in condition.items {
     item = maybe else continue
@@ -294,7 +293,7 @@ fn centre_of(loads: [Load], position: fn(Load) -> F64?) -> F64? {
   moment / weight_of(loads)
 }
 
-fn Plan.row_for(self, weight: F64) -> List<F64>? {
+fn Recipe.row_for(self, weight: F64) -> List<F64>? {
   rows = @hydrostatics()
   if weight < 2000 or weight > 6000 { return none }
   next = rows.find_where(row => row[0] > 2000 and row[0] >= weight) else panic("it ends at 6000")
@@ -303,7 +302,7 @@ fn Plan.row_for(self, weight: F64) -> List<F64>? {
 }
 
 // Returns each figure that the condition has, by its heading in the report.
-pub fn Plan.figures(self, at: Size) -> Map<Text, F64> {
+pub fn Recipe.figures(self, at: Size) -> Map<Text, F64> {
   loads = @loads(@conditions[at])
   weight = weight_of(loads)
   slack = @slack_tanks(at)
@@ -344,7 +343,7 @@ pub fn Plan.figures(self, at: Size) -> Map<Text, F64> {
 }
 
 // Returns why the condition lacks figures, in the report's words.
-pub fn Plan.gaps(self, at: Size) -> List<Text> {
+pub fn Recipe.gaps(self, at: Size) -> List<Text> {
   var gaps = List<Text>()
   for position, maybe in @conditions[at].items {
     item = maybe else continue
@@ -363,8 +362,8 @@ pub fn Plan.gaps(self, at: Size) -> List<Text> {
 pub data Part { name: Text, percent: F64?, kilograms: Int }
 
 // Returns the two totals of the items, and then every tank, listed or not.
-pub fn Plan.parts(self, at: Size) -> List<Part> {
-  ConditionPlan { items, fills, .. } = @conditions[at]
+pub fn Recipe.parts(self, at: Size) -> List<Part> {
+  ConditionRecipe { items, fills, .. } = @conditions[at]
   var parts = List<Part>()
   for kind in [Kind.cargo, :other] {
     tonnes =
