@@ -1,8 +1,8 @@
 // These tests run the real main on a simulated machine.
 import server/scenarios { CommandResult, run_command, start_command, write_file }
 import ./recipes { ConditionRecipe, Recipe }
-import ./reports { Order, Plan }
-import ./searches { Cells, Search }
+import ./report_model { Order, Plan }
+import ./search_model { Cells, Search }
 import ./units { Metres, Tonnes }
 
 const coaster: [u8] = embed "../examples/coaster.json"
@@ -925,7 +925,7 @@ test "a booklet that's just short of each of those slips is accepted" with scena
   })
 }
 
-// The rest compares the command with the models in recipes.tests, searches.tests and reports.tests.
+// The rest compares the command with the models in recipes.tests and the two *_model.tests.
 
 const every_column = "name,deadweight,cargo,ballast,fuel,draft_max,lcg,kg,free_surface_moment,"
   + "free_surface_correction,slack_tanks"
@@ -982,7 +982,8 @@ fn report_lines(arguments: Str) -> List<Text> {
 test "every line of a listing is the model's" (recipe: Recipe, asked_order: Order) with scenarios {
   with_booklet(() => {
     rows = listed_cells(recipe)
-    expect report_lines(asked_order.option(rows[0])) == reports.listing(recipe, rows, asked_order)
+    expect report_lines(asked_order.option(rows[0]))
+      == report_model.listing(recipe, rows, asked_order)
   })
 }
 
@@ -995,7 +996,7 @@ test "every line of a search's report is the model's" (
     rows = listed_cells(recipe)
     typed = asked.outcome(rows[0], rows).typed
     expect report_lines("'{typed}' {asked_order.option(rows[0])}")
-      == reports.findings(recipe, rows, asked, asked_order)
+      == report_model.findings(recipe, rows, asked, asked_order)
   })
 }
 
@@ -1019,7 +1020,7 @@ test "every line of a listing with a plan is the model's" (
   with_booklet(() => {
     (plan, rows) = save_with_plan(recipe, drawn)
     expect report_lines("--plan mine.json {asked_order.option(rows[0])}")
-      == reports.listing(recipe, rows, asked_order, plan)
+      == report_model.listing(recipe, rows, asked_order, plan)
   })
 }
 
@@ -1033,7 +1034,7 @@ test "every line of a search's report with a plan is the model's" (
     (plan, rows) = save_with_plan(recipe, drawn)
     typed = asked.outcome(rows[0], rows).typed
     expect report_lines("'{typed}' --plan mine.json {asked_order.option(rows[0])}")
-      == reports.findings(recipe, rows, asked, asked_order, plan)
+      == report_model.findings(recipe, rows, asked, asked_order, plan)
   })
 }
 

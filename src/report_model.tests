@@ -1,7 +1,7 @@
 // A model of the whole report, given each condition's cells. It calls nothing of the program's.
 // Cells are joined by " | ", since the files in test/ check how they line up.
 import ./recipes { Recipe }
-import ./searches { Cells, Figure, Search, Word }
+import ./search_model { Cells, Figure, Search, Word }
 
 const legend = "Weights are in tonnes and lengths in metres. Trim is positive by the stern."
 const usual_headings = "name displacement draft draft_fwd draft_aft trim gm_solid gm_corrected"
