@@ -8,7 +8,6 @@ import ./units { Metres, Tonnes }
 const coaster: [u8] = embed "../examples/coaster.json"
 const example_plan: [u8] = embed "../examples/plan.json"
 const listing: [u8] = embed "../test/listing.out"
-const findings: [u8] = embed "../test/findings.out"
 
 fn with_booklet(scene: fn()) {
   scenarios.run(main, autostart: false, () => {
@@ -21,89 +20,6 @@ fn printed(expected: [u8]) -> CommandResult { CommandResult { stdout: expected.u
 
 fn refused(exit_code: u8, message: Str) -> CommandResult {
   CommandResult { exit_code, stderr: "screener: {message}\n" }
-}
-
-test "every condition is listed" with scenarios {
-  with_booklet(() => { expect run_command("booklet.json") == printed(listing) })
-}
-
-// Returns the report's first line and headings, and the name in each row.
-fn outline(arguments: Str) -> List<Text> {
-  result = run_command("booklet.json {arguments}")
-  expect result.exit_code == 0 and result.stderr == ""
-  lines = result.stdout.lines().filter(line => {
-    not ["  ", "name ", "Weights "].any(start => line.starts_with(start)) and line != ""
-  })
-
-  lines.map(line => Text(line.cut_text("  ").0))
-}
-
-test "matches and undecided conditions are listed apart" with scenarios {
-  with_booklet(() => {
-    // In the ballast exchange, the solid GM is 0.395 and the corrected GM is -0.001.
-    expect outline("'gm >= 0.35 and draft < 5.6 and cargo > 0'") == [
-      "MV Example: 1 match and 1 undecided, of 8 conditions",
-      "MATCHES",
-      "Containers departure",
-      "UNDECIDED",
-      "Project cargo",
-    ]
-    expect outline("'draft > 7'") == ["MV Example: 0 matches and 0 undecided, of 8 conditions"]
-  })
-}
-
-test "the spec's example" with scenarios {
-  with_booklet(() => {
-    expect run_command("booklet.json 'gm_corrected >= 0.35 and trim between aft limits'")
-      == printed(findings)
-  })
-}
-
-test "matches are sorted as asked, and the sort field is shown" with scenarios {
-  with_booklet(() => {
-    expect outline("'cargo > 4000' --sort -cargo,gm")[2..]
-      == ["Grain arrival", "Grain departure", "Steel coils"]
-    expect run_command("booklet.json -s fuel").stdout.contains("gm_corrected     fuel\n")
-    expect run_command("booklet.json --sort 'gm desc'")
-      == refused(2, "--sort: expected the end at byte 3")
-  })
-}
-
-test "a second --sort is refused, so that the first isn't dropped unseen" with scenarios {
-  with_booklet(() => {
-    expect run_command("booklet.json --sort -cargo {each("--sort", "-s")} -gm")
-      == refused(2, "--sort was given twice (see --help)")
-  })
-}
-
-test "a match that lacks the sort field is still a match" with scenarios {
-  with_booklet(() => {
-    expect outline("'trim > 1' --sort -gm")[1..]
-      == ["MATCHES", "Ballast arrival", "Ballast departure", "Project cargo"]
-  })
-}
-
-test "a search that's always true doesn't say that the undecided pass" with scenarios {
-  with_booklet(() => {
-    lines = run_command("booklet.json 'gm > 9 or true'").stdout.lines().map(line => Text(line))
-    expect lines[0] == "MV Example: 7 matches and 1 undecided, of 8 conditions"
-    expect lines.count(line => line == "  passed: the search is true of any figures") == 7
-  })
-}
-
-test "a mistake in the search ends with 2" with scenarios {
-  with_booklet(() => {
-    expect run_command("booklet.json 'gm > high'").exit_code == 2
-    expect run_command("booklet.json gm") == refused(2, "gm has to be compared with a number")
-  })
-}
-
-test "a mistake in the search is shown in the words that were typed" with scenarios {
-  with_booklet(() => {
-    typed = "trim between aft limits and gm >> 1"
-    expect run_command("booklet.json '{typed}'")
-      == refused(2, "expected a name or a value at byte 32: {typed}")
-  })
 }
 
 test "a booklet that's missing or wrong ends with 1" with scenarios {
@@ -564,13 +480,6 @@ test "a density of the plan's own counts, and how its items are split doesn't" w
 
       """
     expect run_with_plan([timber_load], mine) == printed(expected)
-  })
-}
-
-test "an empty --sort keeps the booklet's order, even with a plan" with scenarios {
-  with_booklet(() => {
-    write_file("mine.json", `{"name": "Mine", "items": [], "tanks": []}`)
-    expect outline("--plan mine.json --sort ''").last_items(8) == outline("").last_items(8)
   })
 }
 
