@@ -1,5 +1,6 @@
 // These tests run the real main on a simulated machine.
 import server/scenarios { CommandResult, run_command, start_command, write_file }
+import ./command/mv_test { booklet_of, timber_load, timber_with, voyage_12 }
 import ./recipes { ConditionRecipe, Recipe }
 import ./report_model { Order, Plan }
 import ./search_model { Cells, Search }
@@ -7,7 +8,6 @@ import ./units { Metres, Tonnes }
 
 const coaster: [u8] = embed "../examples/coaster.json"
 const example_plan: [u8] = embed "../examples/plan.json"
-const listing: [u8] = embed "../test/listing.out"
 
 fn with_booklet(scene: fn()) {
   scenarios.run(main, autostart: false, () => {
@@ -188,324 +188,9 @@ test "a draft that isn't more than the row before's is refused" with scenarios {
   })
 }
 
-// These give the command a plan of the user's own.
-
-const test_ship = """
-  "ship": \{"name": "MV Test", "lbp": 80,
-    "lightship": \{"weight": 1000, "vcg": 5, "lcg": 38},
-    "hydrostatics": [
-      \{"displacement": 1000, "draft": 2, "km": 8, "lcb": 41, "lcf": 40, "mct": 50},
-      \{"displacement": 2000, "draft": 3, "km": 7, "lcb": 41, "lcf": 40, "mct": 50},
-      \{"displacement": 3000, "draft": 4, "km": 6, "lcb": 41, "lcf": 40, "mct": 50}]},
-  "tanks": [
-    \{"name": "DB 1", "kind": "ballast", "capacity": 200, "density": 1, "levels": [
-      \{"percent": 0, "vcg": 0, "lcg": 40, "inertia": 0},
-      \{"percent": 50, "vcg": 0.5, "lcg": 40, "inertia": 800},
-      \{"percent": 100, "vcg": 1, "lcg": 40, "inertia": 0}]},
-    \{"name": "Fuel", "kind": "fuel", "capacity": 100, "density": 0.9, "levels": [
-      \{"percent": 0, "vcg": 0, "lcg": 20, "inertia": 0},
-      \{"percent": 50, "vcg": 0.5, "lcg": 20, "inertia": 100},
-      \{"percent": 100, "vcg": 1, "lcg": 20, "inertia": 0}]}]
-  """
-
-const machinery_load = """
-  \{"name": "Machinery", "items": [\{"name": "Press", "kind": "cargo", "weight": 800, "lcg": 42}],
-   "tanks": [\{"tank": "DB 1", "percent": 100}]}
-  """
-
-const ballast_load = """
-  \{"name": "Ballast", "items": [],
-   "tanks": [\{"tank": "DB 1", "percent": 100}, \{"tank": "Fuel", "percent": 100}]}
-  """
-
-const coils_load = """
-  \{"name": "Coils",
-   "items": [\{"name": "Coils", "kind": "cargo", "weight": 850, "vcg": 1.5, "lcg": 42}],
-   "tanks": [\{"tank": "DB 1", "percent": 50}, \{"tank": "Fuel", "percent": 100}]}
-  """
-
-const timber_load = """
-  \{"name": "Timber",
-   "items": [\{"name": "Timber", "kind": "cargo", "weight": 900, "vcg": 7, "lcg": 42}],
-   "tanks": [\{"tank": "DB 1", "percent": 100}, \{"tank": "Fuel", "percent": 50}]}
-  """
-
-const voyage_12 = """
-  \{"name": "Voyage 12", "items": [
-    \{"name": "Logs", "kind": "cargo", "weight": 600, "vcg": 6, "lcg": 43},
-    \{"name": "Deck logs", "kind": "cargo", "weight": 250, "vcg": 9.5, "lcg": 40},
-    \{"name": "Stores", "kind": "other", "weight": 10.5, "vcg": 8, "lcg": 10}],
-   "tanks": [\{"tank": "Fuel", "percent": 100}, \{"tank": "DB 1", "percent": 50}]}
-  """
-
-fn booklet_of(conditions: [Text]) -> Text {
-  limits = `"limits": [{"field": "trim", "name": "aft", "min": 0, "max": 1.5}]`
-  "\{{test_ship}, {limits}, \"conditions\": [{conditions.join(", ")}]}"
-}
-
-fn run_on(conditions: [Text], arguments: Str = "") -> CommandResult {
-  write_file("b.json", booklet_of(conditions))
-  run_command("b.json {arguments}")
-}
-
 fn run_with_plan(conditions: [Text], mine: Str, arguments: Str = "") -> CommandResult {
   write_file("mine.json", mine)
-  run_on(conditions, "{arguments} --plan mine.json")
-}
-
-test "the plan has just the usual columns, and isn't counted" with scenarios {
-  with_booklet(() => {
-    expected = """
-      MV Test: 0 conditions
-      Weights are in tonnes and lengths in metres. Trim is positive by the stern.
-
-      PLAN
-      name       displacement  draft  draft_fwd  draft_aft   trim  gm_solid  gm_corrected
-      Voyage 12      2050.500  3.050      2.613      3.486  0.873     1.487         1.096
-        slack:  DB 1 at 50% (max 800 t·m)
-
-      """
-    expect run_with_plan([], voyage_12, each("", "--sort cargo")) == printed(expected)
-  })
-}
-
-test "a search tests the plan too, and a plan that fails it ends with 0" with scenarios {
-  with_booklet(() => {
-    no_vcg = voyage_12.replace(`"vcg": 6, `, "")
-    (mine, typed, note) = each(
-      (voyage_12, "gm > 1 or trim > 1", "passed: gm_corrected 1.096 > 1"),
-      (voyage_12, "true", "passed: the search is true of any figures"),
-      (voyage_12, "gm >= 1.25 and trim > 0", "failed: gm_corrected 1.096 < 1.25"),
-      (voyage_12, "gm > 2 or trim > 1", "failed: gm_corrected 1.096 <= 2, trim 0.873 <= 1"),
-      (voyage_12, "gm > 1 and false", "failed: the search is false of any figures"),
-      (no_vcg[..], "gm > 1 or trim > 0", "lacks:  gm_corrected"),
-    )
-    result = run_with_plan([timber_load], mine, "'{typed}'")
-    expect result.exit_code == 0 and result.stdout.lines()[6] == "  {note}"
-  })
-}
-
-test "each condition says how the plan differs from it" with scenarios {
-  with_booklet(() => {
-    no_lcg = timber_load.replace(`, "lcg": 42`, "")
-    (mine, lines) = each(
-      (
-        voyage_12,
-        [
-          "  plan:   draft_fwd -0.207, draft_aft +0.017, gm_corrected -0.345",
-          "  change: cargo items -50 t, other items +10.5 t, DB 1 100% to 50% (-100 t), Fuel 50% to 100% (+45 t)",
-        ],
-      ),
-      (no_lcg[..], ["  plan:   draft_fwd ?, draft_aft ?, gm_corrected +0.000", "  change: none"]),
-    )
-    expect run_with_plan([timber_load], mine).stdout.lines().last_items(2) == lines
-  })
-}
-
-test "with a plan, the nearest condition comes first" with scenarios {
-  with_booklet(() => {
-    expected = """
-      MV Test: 4 conditions
-      Weights are in tonnes and lengths in metres. Trim is positive by the stern.
-
-      PLAN
-      name       displacement  draft  draft_fwd  draft_aft   trim  gm_solid  gm_corrected
-      Voyage 12      2050.500  3.050      2.613      3.486  0.873     1.487         1.096
-        slack:  DB 1 at 50% (max 800 t·m)
-
-      CONDITIONS
-      name       displacement  draft  draft_fwd  draft_aft   trim  gm_solid  gm_corrected  distance  tonnes_apart
-      Timber         2145.000  3.145      2.820      3.469  0.649     1.483         1.441     0.569       205.500
-        slack:  Fuel at 50% (max 90 t·m)
-        plan:   draft_fwd -0.207, draft_aft +0.017, gm_corrected -0.345
-        change: cargo items -50 t, other items +10.5 t, DB 1 100% to 50% (-100 t), Fuel 50% to 100% (+45 t)
-      Coils          2040.000  3.040      2.626      3.454  0.828     3.815         3.422     2.371        10.500
-        slack:  DB 1 at 50% (max 800 t·m)
-        plan:   draft_fwd -0.013, draft_aft +0.032, gm_corrected -2.326
-        change: other items +10.5 t
-      Ballast        1290.000  2.290      1.781      2.799  1.018     3.609         3.609     4.032       960.500
-        slack:  none
-        plan:   draft_fwd +0.832, draft_aft +0.687, gm_corrected -2.513
-        change: cargo items +850 t, other items +10.5 t, DB 1 100% to 50% (-100 t)
-      Machinery      2000.000  3.000      2.760      3.240  0.480         ?             ?         ?       250.500
-        gap:    "Press" has no vcg
-        slack:  none
-        plan:   draft_fwd -0.147, draft_aft +0.246, gm_corrected ?
-        change: cargo items +50 t, other items +10.5 t, DB 1 100% to 50% (-100 t), Fuel 0% to 100% (+90 t)
-
-      """
-    expect run_with_plan([machinery_load, ballast_load, coils_load, timber_load], voyage_12)
-      == printed(expected)
-  })
-}
-
-test "distance can be searched, and a condition that lacks it is undecided" with scenarios {
-  with_booklet(() => {
-    expected = """
-      MV Test: 2 matches and 1 undecided, of 4 conditions
-      Weights are in tonnes and lengths in metres. Trim is positive by the stern.
-
-      PLAN
-      name       displacement  draft  draft_fwd  draft_aft   trim  gm_solid  gm_corrected
-      Voyage 12      2050.500  3.050      2.613      3.486  0.873     1.487         1.096
-        failed: gm_corrected 1.096 < 1.25
-        slack:  DB 1 at 50% (max 800 t·m)
-
-      MATCHES
-      name    displacement  draft  draft_fwd  draft_aft   trim  gm_solid  gm_corrected  distance  tonnes_apart
-      Timber      2145.000  3.145      2.820      3.469  0.649     1.483         1.441     0.569       205.500
-        passed: gm_corrected 1.441 >= 1.25, distance 0.569 < 3
-        slack:  Fuel at 50% (max 90 t·m)
-        plan:   draft_fwd -0.207, draft_aft +0.017, gm_corrected -0.345
-        change: cargo items -50 t, other items +10.5 t, DB 1 100% to 50% (-100 t), Fuel 50% to 100% (+45 t)
-      Coils       2040.000  3.040      2.626      3.454  0.828     3.815         3.422     2.371        10.500
-        passed: gm_corrected 3.422 >= 1.25, distance 2.371 < 3
-        slack:  DB 1 at 50% (max 800 t·m)
-        plan:   draft_fwd -0.013, draft_aft +0.032, gm_corrected -2.326
-        change: other items +10.5 t
-
-      UNDECIDED
-      name       displacement  draft  draft_fwd  draft_aft   trim  gm_solid  gm_corrected  distance  tonnes_apart
-      Machinery      2000.000  3.000      2.760      3.240  0.480         ?             ?         ?       250.500
-        lacks:  gm_corrected, distance
-        gap:    "Press" has no vcg
-        slack:  none
-        plan:   draft_fwd -0.147, draft_aft +0.246, gm_corrected ?
-        change: cargo items +50 t, other items +10.5 t, DB 1 100% to 50% (-100 t), Fuel 0% to 100% (+90 t)
-
-      """
-    expect run_with_plan(
-      [machinery_load, ballast_load, coils_load, timber_load],
-      voyage_12,
-      "'gm_corrected >= 1.25 and distance < 3'",
-    ) == printed(expected)
-  })
-}
-
-test "--sort replaces the order, and the plan may share a condition's name" with scenarios {
-  with_booklet(() => {
-    expected = """
-      MV Test: 2 matches and 0 undecided, of 3 conditions
-      Weights are in tonnes and lengths in metres. Trim is positive by the stern.
-
-      PLAN
-      name    displacement  draft  draft_fwd  draft_aft   trim  gm_solid  gm_corrected
-      Timber      2145.000  3.145      2.820      3.469  0.649     1.483         1.441
-        passed: tonnes_apart 0.000 <= 195
-        slack:  Fuel at 50% (max 90 t·m)
-
-      MATCHES
-      name    displacement  draft  draft_fwd  draft_aft   trim  gm_solid  gm_corrected  distance  tonnes_apart    cargo
-      Timber      2145.000  3.145      2.820      3.469  0.649     1.483         1.441     0.000         0.000  900.000
-        passed: tonnes_apart 0.000 <= 195
-        slack:  Fuel at 50% (max 90 t·m)
-        plan:   draft_fwd +0.000, draft_aft +0.000, gm_corrected +0.000
-        change: none
-      Coils       2040.000  3.040      2.626      3.454  0.828     3.815         3.422     2.190       195.000  850.000
-        passed: tonnes_apart 195.000 <= 195
-        slack:  DB 1 at 50% (max 800 t·m)
-        plan:   draft_fwd +0.194, draft_aft +0.015, gm_corrected -1.981
-        change: cargo items +50 t, DB 1 50% to 100% (+100 t), Fuel 100% to 50% (-45 t)
-
-      """
-    expect run_with_plan(
-      [ballast_load, coils_load, timber_load],
-      timber_load,
-      "'tonnes_apart <= 195' --sort -cargo",
-    ) == printed(expected)
-  })
-}
-
-test "if the plan lacks its GM, the order is by tonnes_apart" with scenarios {
-  with_booklet(() => {
-    mine = """
-      \{"name": "Unsurveyed",
-       "items": [\{"name": "Crates", "kind": "cargo", "weight": 900, "lcg": 42}],
-       "tanks": [\{"tank": "DB 1", "percent": 100}, \{"tank": "Fuel", "percent": 50}]}
-      """
-    expected = """
-      MV Test: 2 matches and 0 undecided, of 2 conditions
-      Weights are in tonnes and lengths in metres. Trim is positive by the stern.
-
-      PLAN
-      name        displacement  draft  draft_fwd  draft_aft   trim  gm_solid  gm_corrected
-      Unsurveyed      2145.000  3.145      2.820      3.469  0.649         ?             ?
-        lacks:  gm_corrected
-        gap:    "Crates" has no vcg
-        slack:  Fuel at 50% (max 90 t·m)
-
-      MATCHES
-      name    displacement  draft  draft_fwd  draft_aft   trim  gm_solid  gm_corrected  distance  tonnes_apart
-      Timber      2145.000  3.145      2.820      3.469  0.649     1.483         1.441         ?         0.000
-        passed: gm_corrected 1.441 > 1
-        slack:  Fuel at 50% (max 90 t·m)
-        plan:   draft_fwd +0.000, draft_aft +0.000, gm_corrected ?
-        change: none
-      Coils       2040.000  3.040      2.626      3.454  0.828     3.815         3.422         ?       195.000
-        passed: gm_corrected 3.422 > 1
-        slack:  DB 1 at 50% (max 800 t·m)
-        plan:   draft_fwd +0.194, draft_aft +0.015, gm_corrected ?
-        change: cargo items +50 t, DB 1 50% to 100% (+100 t), Fuel 100% to 50% (-45 t)
-
-      """
-    expect run_with_plan([coils_load, timber_load], mine, "'gm_corrected > 1'") == printed(expected)
-  })
-}
-
-test "a density of the plan's own counts, and how its items are split doesn't" with scenarios {
-  with_booklet(() => {
-    mine = """
-      \{"name": "Sea water", "items": [
-        \{"name": "Timber, hold", "kind": "cargo", "weight": 500, "vcg": 5, "lcg": 42},
-        \{"name": "Timber, deck", "kind": "cargo", "weight": 400, "vcg": 9.5, "lcg": 42}],
-       "tanks": [
-        \{"tank": "DB 1", "percent": 100, "density": 1.025},
-        \{"tank": "Fuel", "percent": 45, "density": 1}]}
-      """
-    expected = """
-      MV Test: 1 condition
-      Weights are in tonnes and lengths in metres. Trim is positive by the stern.
-
-      PLAN
-      name       displacement  draft  draft_fwd  draft_aft   trim  gm_solid  gm_corrected
-      Sea water      2150.000  3.150      2.825      3.475  0.650     1.489         1.442
-        slack:  Fuel at 45% (max 100 t·m)
-
-      CONDITIONS
-      name    displacement  draft  draft_fwd  draft_aft   trim  gm_solid  gm_corrected  distance  tonnes_apart
-      Timber      2145.000  3.145      2.820      3.469  0.649     1.483         1.441     0.012         5.000
-        slack:  Fuel at 50% (max 90 t·m)
-        plan:   draft_fwd +0.005, draft_aft +0.006, gm_corrected +0.001
-        change: DB 1 100% to 100% (+5 t), Fuel 50% to 45% (+0 t)
-
-      """
-    expect run_with_plan([timber_load], mine) == printed(expected)
-  })
-}
-
-test "distance and tonnes_apart need a plan" with scenarios {
-  with_booklet(() => {
-    field = each("distance", "tonnes_apart")
-    arguments = each("'{field} < 1'", "'true or 1 > {field.upper_ascii()}'", "--sort gm,-{field}")
-    expect run_command("booklet.json {arguments}")
-      == refused(2, "{field} compares each condition with a plan: give one with --plan")
-  })
-}
-
-test "limits may name those fields, and the booklet still opens without a plan" with scenarios {
-  with_booklet(() => {
-    field = each("distance", "tonnes_apart")
-    near = `{"field": "FIELD", "name": "near", "min": 0, "max": 0.5},`.replace("FIELD", field)
-    edits = [(`"limits": [`, (`"limits": [` + near)[..])]
-    typed = "'{field} between near limits'"
-    expect run_edited(coaster, edits) == printed(listing)
-    expect run_edited(coaster, edits, typed)
-      == refused(2, "{field} compares each condition with a plan: give one with --plan")
-
-    write_file("mine.json", `{"name": "Mine", "items": [], "tanks": []}`)
-    expect run_edited(coaster, edits, "{typed} --plan mine.json").stdout.lines()[6]
-      == "  passed: {field} 0.000 >= 0, {field} 0.000 <= 0.5"
-  })
+  run_edited(booklet_of(conditions), [], "{arguments} --plan mine.json")
 }
 
 test "a plan is refused for all that a condition is, and its file is named" with scenarios {
@@ -533,195 +218,6 @@ test "a plan that's missing or has no tanks ends with 1, and a second one with 2
       == refused(1, `mine.json: line 1: "tanks": is needed`)
     expect run_with_plan([], voyage_12, "--plan mine.json")
       == refused(2, "--plan was given twice (see --help)")
-  })
-}
-
-// These give a tank's contents in tonnes.
-
-fn timber_with(name: Str, fillings: Str) -> Text {
-  timber = `{"name": "Timber", "kind": "cargo", "weight": 900, "vcg": 7, "lcg": 42}`
-  "\{\"name\": \"{name}\", \"items\": [{timber}], \"tanks\": [{fillings}]}"
-}
-
-test "a weight gives the figures that its percent does" with scenarios {
-  with_booklet(() => {
-    expected = """
-      MV Test: 3 conditions
-      Weights are in tonnes and lengths in metres. Trim is positive by the stern.
-
-      name        displacement  draft  draft_fwd  draft_aft   trim  gm_solid  gm_corrected
-      By percent      2145.000  3.145      2.820      3.469  0.649     1.483         1.441
-        slack:  Fuel at 50% (max 90 t·m)
-      By weight       2145.000  3.145      2.820      3.469  0.649     1.483         1.441
-        slack:  Fuel at 50% (max 90 t·m)
-      Dry             1900.000  2.900      2.690      3.110  0.420     1.152         1.152
-        slack:  none
-
-      """
-    conditions = [
-      timber_with(
-        "By percent",
-        `{"tank": "DB 1", "percent": 100}, {"tank": "Fuel", "percent": 50}`,
-      ),
-      timber_with("By weight", `{"tank": "DB 1", "weight": 200}, {"tank": "Fuel", "weight": 45}`),
-      timber_with("Dry", `{"tank": "DB 1", "weight": 0}, {"tank": "Fuel", "weight": 0}`),
-    ]
-    expect run_on(conditions) == printed(expected)
-  })
-}
-
-test "a weight counts exactly, and is shown as the nearest percent" with scenarios {
-  with_booklet(() => {
-    expected = """
-      MV Test: 4 conditions
-      Weights are in tonnes and lengths in metres. Trim is positive by the stern.
-
-      name        displacement  draft  draft_fwd  draft_aft   trim  gm_solid  gm_corrected    fuel  ballast
-      Two thirds      1960.000  2.960      2.624      3.296  0.672     1.254         1.208  60.000    0.000
-        slack:  Fuel at 66.67% (max 90 t·m)
-      A third         1930.000  2.930      2.657      3.203  0.546     1.209         1.162  30.000    0.000
-        slack:  Fuel at 33.33% (max 90 t·m)
-      Half down       1924.690  2.925      2.712      3.137  0.425     1.202         0.786   0.000   24.690
-        slack:  DB 1 at 12.34% (max 800 t·m)
-      Half up         1924.710  2.925      2.712      3.137  0.425     1.202         0.786   0.000   24.710
-        slack:  DB 1 at 12.36% (max 800 t·m)
-
-      """
-    conditions = [
-      timber_with("A third", `{"tank": "Fuel", "weight": 30}`),
-      timber_with("Two thirds", `{"tank": "Fuel", "weight": 60}`),
-      timber_with("Half down", `{"tank": "DB 1", "weight": 24.69}`),
-      timber_with("Half up", `{"tank": "DB 1", "weight": 24.71}`),
-    ]
-    expect run_on(conditions, "--sort -fuel,ballast") == printed(expected)
-  })
-}
-
-test "a weight's percent goes by the filling's own density" with scenarios {
-  with_booklet(() => {
-    expected = """
-      MV Test: 3 matches and 0 undecided, of 3 conditions
-      Weights are in tonnes and lengths in metres. Trim is positive by the stern.
-
-      MATCHES
-      name             displacement  draft  draft_fwd  draft_aft   trim  gm_solid  gm_corrected
-      Sea water, full      2105.000  3.105      2.874      3.335  0.461     1.429         1.429
-        passed: ballast 205.000 >= 200, gm_corrected 1.429 > 0.9
-        slack:  none
-      Sea water            2100.000  3.100      2.870      3.330  0.460     1.426         1.035
-        passed: ballast 200.000 >= 200, gm_corrected 1.035 > 0.9
-        slack:  DB 1 at 97.56% (max 820 t·m)
-      Fresh water          2100.000  3.100      2.870      3.330  0.460     1.423         1.423
-        passed: ballast 200.000 >= 200, gm_corrected 1.423 > 0.9
-        slack:  none
-
-      """
-    conditions = [
-      timber_with("Sea water, full", `{"tank": "DB 1", "weight": 205, "density": 1.025}`),
-      timber_with("Sea water", `{"tank": "DB 1", "weight": 200, "density": 1.025}`),
-      timber_with("Fresh water", `{"tank": "DB 1", "weight": 200}`),
-    ]
-    expect run_on(conditions, "'ballast >= 200 and gm > 0.9'") == printed(expected)
-  })
-}
-
-test "a plan by weight differs from the percent that it rounds to" with scenarios {
-  with_booklet(() => {
-    expected = """
-      MV Test: 2 conditions
-      Weights are in tonnes and lengths in metres. Trim is positive by the stern.
-
-      PLAN
-      name       displacement  draft  draft_fwd  draft_aft   trim  gm_solid  gm_corrected
-      Voyage 12      2130.000  3.130      2.837      3.423  0.586     1.466         1.423
-        slack:  Fuel at 33.33% (max 90 t·m)
-
-      CONDITIONS
-      name       displacement  draft  draft_fwd  draft_aft   trim  gm_solid  gm_corrected  distance  tonnes_apart
-      Arrival        2129.997  3.130      2.837      3.423  0.586     1.466         1.423     0.000         0.003
-        slack:  Fuel at 33.33% (max 90 t·m)
-        plan:   draft_fwd +0.000, draft_aft +0.000, gm_corrected +0.000
-        change: Fuel 33.33% to 33.33% (+0.003 t)
-      Departure      2190.000  3.190      2.771      3.609  0.838     1.517         1.517     0.346        60.000
-        slack:  none
-        plan:   draft_fwd +0.066, draft_aft -0.186, gm_corrected -0.094
-        change: Fuel 100% to 33.33% (-60 t)
-
-      """
-    conditions = [
-      timber_with(
-        "Departure",
-        `{"tank": "DB 1", "percent": 100}, {"tank": "Fuel", "percent": 100}`,
-      ),
-      timber_with("Arrival", `{"tank": "DB 1", "weight": 200}, {"tank": "Fuel", "percent": 33.33}`),
-    ]
-    mine =
-      timber_with("Voyage 12", `{"tank": "DB 1", "percent": 100}, {"tank": "Fuel", "weight": 30}`)
-    expect run_with_plan(conditions, mine) == printed(expected)
-  })
-}
-
-test "a tank that's a kilogram from full or from empty can't pass on its solid GM" with scenarios {
-  with_booklet(() => {
-    (weight, percent) = each(("199.999", "99.99"), ("0.001", "0.01"))
-    nearly = timber_with("Nearly", `{"tank": "DB 1", "weight": W}`.replace("W", weight))
-    lines = run_with_plan([nearly], nearly, "'gm > 1.1'").stdout.lines().map(line => Text(line))
-    expect lines[0] == "MV Test: 0 matches and 0 undecided, of 1 condition"
-    expect lines[6].starts_with("  failed: gm_corrected")
-    expect lines[7] == "  slack:  DB 1 at {percent}% (max 800 t·m)"
-  })
-}
-
-test "a kilogram from full or from empty, a tank costs its whole free surface" with scenarios {
-  with_booklet(() => {
-    expected = """
-      MV Test: 3 conditions
-      Weights are in tonnes and lengths in metres. Trim is positive by the stern.
-
-      name         displacement  draft  draft_fwd  draft_aft   trim  gm_solid  gm_corrected
-      Pressed          2100.000  3.100      2.870      3.330  0.460     1.423         1.423
-        slack:  none
-      Nearly full      2099.999  3.100      2.870      3.330  0.460     1.423         1.042
-        slack:  DB 1 at 99.99% (max 800 t·m)
-      Nearly dry       1900.001  2.900      2.690      3.110  0.420     1.151         0.729
-        slack:  DB 1 at 0.01% (max 800 t·m)
-
-      """
-    conditions = [
-      timber_with("Pressed", `{"tank": "DB 1", "weight": 200}`),
-      timber_with("Nearly full", `{"tank": "DB 1", "weight": 199.999}`),
-      timber_with("Nearly dry", `{"tank": "DB 1", "weight": 0.001}`),
-    ]
-    expect run_on(conditions) == printed(expected)
-  })
-}
-
-test "a filling with both, neither or too much is refused, in the booklet or the plan"
-    with scenarios {
-  with_booklet(() => {
-    (filling, problem) = each(
-      (
-        `{"tank": "Fuel", "weight": 85.251, "density": 0.8525}`,
-        `"Fuel" can't hold 85.251 t, since its full weight is 85.250 t`,
-      ),
-      (
-        `{"tank": "DB 1", "percent": 50, "weight": 100}`,
-        `"DB 1" needs a percent or a weight, but not both`,
-      ),
-      (`{"tank": "DB 1"}`, `"DB 1" needs a percent or a weight`),
-    )
-    departure = timber_with("Departure", `{"tank": "Fuel", "percent": 100}`)
-    expect run_on([departure, timber_with("Arrival", filling)])
-      == refused(1, `b.json: condition "Arrival": the tank ` + problem)
-    expect run_with_plan([departure], timber_with("Voyage 12", filling))
-      == refused(1, `mine.json: condition "Voyage 12": the tank ` + problem)
-  })
-}
-
-test "a negative weight in a plan's tank is refused" with scenarios {
-  with_booklet(() => {
-    expect run_with_plan([timber_load], timber_with("Voyage 12", `{"tank": "Fuel", "weight": -1}`))
-      == refused(1, `mine.json: line 1: "tanks[0].weight": must be 0 to 5000000`)
   })
 }
 

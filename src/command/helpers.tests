@@ -25,6 +25,17 @@ pub fn run(booklet: Str, arguments: Str = "", plan: Str? = none) -> CommandResul
   result
 }
 
+// Replaces each text, which has to be there, with the one that's paired with it.
+pub fn edited(original: Str, edits: [(Str, Str)]) -> Text {
+  var text = Text(original)
+  for (from, to) in edits {
+    expect text.contains(from)
+    text = text.replace(from, to)
+  }
+
+  text
+}
+
 pub fn printed(stdout: Str) -> CommandResult { CommandResult { stdout } }
 
 pub fn refused(exit_code: u8, message: Str) -> CommandResult {
