@@ -53,6 +53,8 @@ fn Order.headings(self, row: Cells) -> List<Text> {
 // The user's plan is the first condition of `booklet`, and `row` has the cells that it gets there.
 pub data Plan { booklet: Recipe, row: Cells }
 
+pub fn Plan.json(self) -> Text { @booklet.condition_json(0) }
+
 const compared_figures: List<Figure> = [:draft_fwd, :draft_aft, :gm_corrected]
 
 fn Plan.difference(self, figure: Figure, row: Cells) -> Int? {
