@@ -19,6 +19,11 @@ test "a plan that's missing or has no tanks ends with 1, and a second one with 2
     == refused(2, "--plan was given twice (see --help)")
 }
 
+test "a mistake in the plan is reported before one in the search" with scenarios {
+  expect run(booklet_of([]), "'gm >> 1'", voyage_12.replace("DB 1", "DB 9"))
+    == refused(1, `plan.json: condition "Voyage 12": there's no tank named "DB 9"`)
+}
+
 test "a reader that goes away ends the tool with 141" with scenarios {
   on_machine(() => {
     write_file("booklet.json", coaster)

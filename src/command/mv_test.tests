@@ -19,7 +19,7 @@ const ship_and_tanks = """
   """
 
 pub fn booklet_of(conditions: [Text]) -> Text {
-  limits = `"limits": [{"field": "trim", "name": "aft", "min": 0, "max": 1.5}]`
+  limits = `"limits": [{"field": "trim", "name": "aft", "min": 0.5, "max": 0.828}]`
   "\{{ship_and_tanks}, {limits}, \"conditions\": [{conditions.join(", ")}]}"
 }
 
@@ -53,7 +53,11 @@ pub const voyage_12 = """
    "tanks": [\{"tank": "Fuel", "percent": 100}, \{"tank": "DB 1", "percent": 50}]}
   """
 
+pub fn condition(name: Str, items: Str, fillings: Str = "") -> Text {
+  "\{\"name\": \"{name}\", \"items\": [{items}], \"tanks\": [{fillings}]}"
+}
+
 pub fn timber_with(name: Str, fillings: Str) -> Text {
   timber = `{"name": "Timber", "kind": "cargo", "weight": 900, "vcg": 7, "lcg": 42}`
-  "\{\"name\": \"{name}\", \"items\": [{timber}], \"tanks\": [{fillings}]}"
+  condition(name, timber, fillings)
 }

@@ -31,6 +31,21 @@ test "a search tests the plan too, and a plan that fails it ends with 0" with sc
   expect result.exit_code == 0 and result.stdout.lines()[6] == "  {note}"
 }
 
+test "the plan is shown even if nothing matches" with scenarios {
+  expected = """
+    MV Test: 0 matches and 0 undecided, of 2 conditions
+    Weights are in tonnes and lengths in metres. Trim is positive by the stern.
+
+    PLAN
+    name       displacement  draft  draft_fwd  draft_aft   trim  gm_solid  gm_corrected
+    Voyage 12      2050.500  3.050      2.613      3.486  0.873     1.487         1.096
+      failed: gm_corrected 1.096 < 4
+      slack:  DB 1 at 50% (max 800 t·m)
+
+    """
+  expect run(booklet_of([timber_load, coils_load]), "'gm >= 4'", voyage_12) == printed(expected)
+}
+
 test "each condition says how the plan differs from it" with scenarios {
   no_lcg = timber_load.replace(`, "lcg": 42`, "")
   (plan, lines) = each(
