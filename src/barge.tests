@@ -1,7 +1,7 @@
 // A ship with round numbers, whose figures can be checked by hand.
-import ./hydrostatics { Row }
 import ./moments { Item }
-import ./stability { Condition, Figures, Lightship, Ship }
+import ./ships { Lightship, Row, Ship }
+import ./stability { Condition, Figures }
 import ./tanks { Filling, Level, Percent, Tank }
 import ./units { Height, Position, Weight }
 

@@ -4,9 +4,11 @@ import json { Json }
 import scan
 import ./changes { fit }
 import ./fields { Field }
-import ./hydrostatics { Centre, Length, reaches }
+import ./hydrostatics { reaches }
 import ./ranges { Limits }
-import ./stability { Condition, DryItem, Figures, Ship }
+import ./refusals { Invalid, refuse_repeats }
+import ./ships { Ship }
+import ./stability { Condition, DryItem, Figures }
 import ./tanks { Density, Filling, GivenWeight, Percent, Tank }
 import ./units { Name }
 
@@ -20,8 +22,6 @@ pub type Booklet {
   claim @ship.has_close_rows()
   claim @ship.has_mct_per_centimetre()
   claim @tanks.all_distinct(tank => tank.name)
-
-pub data Invalid { message: Text }
 
 data File {
   ship: Ship,
@@ -99,9 +99,7 @@ fn work_out_all(file: File) -> Booklet fails Invalid {
     }
   }
 
-  refuse_misplaced_centres(file.ship)
-  refuse_distant_rows(file.ship)
-  refuse_mct_per_metre(file.ship)
+  file.ship.refuse_impossible()
   refuse_repeats("the booklet has two tanks", file.tanks.map(tank => tank.name))
   refuse_repeats("the booklet has two conditions", file.conditions.map(entry => entry.name))
   refuse_repeats(
@@ -238,61 +236,5 @@ spec fn FillingEntry.describes(self, filling: Filling) -> Bool {
     (none, some(weight)) => filling.weight == weight
       and tanks.is_share(filling.percent, filling.weight, filling.tank.full_weight(filling.density))
     else => false
-  }
-}
-
-// The rules for a ship's rows aren't a `where` on Ship, since that couldn't say which row is wrong.
-fn refuse_misplaced_centres(ship: Ship) {
-  claim succeeds == ship.is_measured_from_aft()
-
-  refuse_misplaced("lightship.lcg", ship.lightship.lcg, ship.lbp)
-  for at, row in ship.hydrostatics {
-    refuse_misplaced("hydrostatics[{at}].lcb", row.lcb, ship.lbp)
-    refuse_misplaced("hydrostatics[{at}].lcf", row.lcf, ship.lbp)
-  }
-}
-
-fn refuse_misplaced(place: Str, centre: Centre, lbp: Length) {
-  if lbp <= centre * 4 <= lbp * 3 { return }
-  fail Invalid {
-    message: "\"ship.{place}\": must be measured forward of the aft perpendicular, "
-      + "and lie from a quarter to three quarters of the lbp",
-  }
-}
-
-fn refuse_distant_rows(ship: Ship) {
-  claim succeeds == ship.has_close_rows()
-
-  rows = ship.hydrostatics
-  for at in 1..rows.size {
-    if rows[at].draft > rows[at - 1].draft + 1 {
-      fail Invalid {
-        message: "\"ship.hydrostatics[{at}].draft\": must be at most 1 m more than the row before's. "
-          + "It's best to copy every row",
-      }
-    }
-  }
-}
-
-fn refuse_mct_per_metre(ship: Ship) {
-  claim succeeds == ship.has_mct_per_centimetre()
-
-  for at, row in ship.hydrostatics {
-    if row.mct.units * 100 * row.draft.units > row.displacement.units * ship.lbp.units {
-      fail Invalid {
-        message: "\"ship.hydrostatics[{at}].mct\": must be per centimetre of trim, "
-          + "and at most the displacement × the lbp ÷ (100 × the draft)",
-      }
-    }
-  }
-}
-
-fn refuse_repeats(problem: Str, names: [Text]) {
-  claim if succeeds { names.all_distinct(name => name) }
-
-  var seen = Set<Text>()
-  for name in names {
-    if seen.has(name) { fail Invalid { message: "{problem} named \"{name}\"" } }
-    seen.add(name)
   }
 }

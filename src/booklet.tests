@@ -1,5 +1,5 @@
-import ./hydrostatics { TrimMoment }
 import ./recipes { Recipe }
+import ./ships { Length, TrimMoment }
 import ./units { Height, Kind, Metres, Position, TonneMetres }
 
 const sample = """

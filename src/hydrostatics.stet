@@ -1,29 +1,7 @@
 // How the hull floats, from the booklet's even-keel hydrostatic table.
+import ./ships { Length, Row, Table }
 import ./tables { is_nearest, is_rounded_down, on_line }
-import ./units { Displacement, Metres, Position, TonneMetres }
-
-pub type Length = Metres where 0 < it <= 1000
-pub type TrimMoment = TonneMetres where 0 < it <= 1_000_000  // to change trim by 1 cm
-
-// A centre of the ship itself. booklet.stet checks it against the lbp, with the same message.
-pub type Centre = Metres
-  where 0 < it <= 1000,
-    "must be measured forward of the aft perpendicular, and lie from a quarter to three quarters of the lbp"
-
-pub data Row {
-  displacement: Displacement,
-  draft: Length,  // at the centre of flotation
-  km: Length,
-  lcb: Centre,
-  lcf: Centre,
-  mct: TrimMoment,
-}
-
-pub type Table = List<Row>
-  where it.size >= 2, "must have two rows or more",
-    tables.is_rising(it, row => row.displacement.units), "must be in order of rising displacement",
-    tables.is_rising(it, row => row.draft.units),
-    "must have a draft in each row that's more than the row before's"
+import ./units { Displacement, Metres, Position }
 
 // Returns none if the table doesn't reach this displacement. KM is rounded down, which is the safe
 // side for GM.
@@ -126,28 +104,28 @@ pub data Waterline { aft: Metres, forward: Metres }
 pub fn Waterline.trim(self) -> Metres { @aft - @forward }
 
 // The ship trims about its centre of flotation, until its buoyancy is under its weight.
-pub fn Row.waterline(self, lbp: Length, lcg: Position) -> Waterline {
-  require @lcf <= lbp
+pub fn waterline_at(row: Row, lbp: Length, lcg: Position) -> Waterline {
+  require row.lcf <= lbp
 
   // The ship is never deeper at the end that's away from its weight.
-  claim if lcg <= @lcb { result.forward <= @draft <= result.aft }
-  claim if lcg >= @lcb { result.aft <= @draft <= result.forward }
+  claim if lcg <= row.lcb { result.forward <= row.draft <= result.aft }
+  claim if lcg >= row.lcb { result.aft <= row.draft <= result.forward }
 
   // The trim is the trimming moment over the mct, and the draft at the LCF stays as it was.
   claim is_nearest(
     result.aft.units - result.forward.units,
-    (@lcb.units - lcg.units) * @displacement.units,
-    100 * @mct.units,
+    (row.lcb.units - lcg.units) * row.displacement.units,
+    100 * row.mct.units,
   )
   claim is_nearest(
-    result.aft.units - @draft.units,
-    (result.aft.units - result.forward.units) * @lcf.units,
+    result.aft.units - row.draft.units,
+    (result.aft.units - result.forward.units) * row.lcf.units,
     lbp.units,
   )
 
-  trim = (@lcb - lcg).mul_div(@displacement.units, 100 * @mct.units, :half_even)
+  trim = (row.lcb - lcg).mul_div(row.displacement.units, 100 * row.mct.units, :half_even)
     else panic("the ranges of a row keep the trim small")
-  aft_share = trim.mul_div(@lcf.units, lbp.units, :half_even)
+  aft_share = trim.mul_div(row.lcf.units, lbp.units, :half_even)
     else panic("a share of the trim is no more than the trim")
-  Waterline { aft: @draft + aft_share, forward: @draft + aft_share - trim }
+  Waterline { aft: row.draft + aft_share, forward: row.draft + aft_share - trim }
 }

@@ -16,13 +16,13 @@ test "KM is rounded down" { expect row_at(rows, 4000.001)?.km == 8.999 }
 
 test "the trim is shared about the centre of flotation" {
   // 6000 t × 1 m / (100 × 100 t·m/cm) is 0.6 m, and 40% of the length is aft of the LCF.
-  expect halfway.waterline(100, lcg: 50) == Waterline { aft: 4.74, forward: 4.14 }
-  expect halfway.waterline(100, lcg: 50).trim() == 0.6
-  expect halfway.waterline(100, lcg: 52) == Waterline { aft: 4.26, forward: 4.86 }
-  expect halfway.waterline(100, lcg: 51) == Waterline { aft: 4.5, forward: 4.5 }
+  expect waterline_at(halfway, 100, lcg: 50) == Waterline { aft: 4.74, forward: 4.14 }
+  expect waterline_at(halfway, 100, lcg: 50).trim() == 0.6
+  expect waterline_at(halfway, 100, lcg: 52) == Waterline { aft: 4.26, forward: 4.86 }
+  expect waterline_at(halfway, 100, lcg: 51) == Waterline { aft: 4.5, forward: 4.5 }
 }
 
 test "any row and centre give a waterline" (row: Row, lcg: Position) {
-  waterline = row.waterline(1000, lcg)
+  waterline = waterline_at(row, 1000, lcg)
   expect waterline.trim().units.sign() * (row.lcb - lcg).units.sign() >= 0
 }

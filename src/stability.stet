@@ -1,44 +1,10 @@
 // Works out the figures of one loading condition.
 import ./changes { Change, Loading }
-import ./hydrostatics { Centre, Length, Waterline, reaches }
+import ./hydrostatics { Waterline, reaches }
 import ./moments { Item }
+import ./ships { Length, Lightship, Ship }
 import ./tanks { Filling }
 import ./units { Displacement, Height, Kind, Metres, Name, Position, TonneMetres, Tonnes }
-
-// No weight has its centre right on the keel, so a vcg of 0 stands for one that wasn't known.
-pub type AboveKeel = Height where it != 0, "must be more than 0"
-
-pub data Lightship { weight: Displacement, vcg: AboveKeel, lcg: Centre }
-
-pub data Ship {
-  name: Name,
-  lbp: Length,  // between perpendiculars
-  lightship: Lightship,
-  hydrostatics: hydrostatics.Table,
-}
-
-// A ship's own centres are near midships, so any others were measured from somewhere else.
-pub spec fn Ship.is_measured_from_aft(self) -> Bool {
-  is_in_middle_half(@lightship.lcg, @lbp) and every row in @hydrostatics {
-    is_in_middle_half(row.lcb, @lbp) and is_in_middle_half(row.lcf, @lbp)
-  }
-}
-
-spec fn is_in_middle_half(centre: Centre, lbp: Length) -> Bool {
-  lbp.units <= 4 * centre.units <= 3 * lbp.units
-}
-
-// KM's curve sags below the straight line between two rows, so a wide gap overstates GM.
-pub spec fn Ship.has_close_rows(self) -> Bool {
-  every at in 1..@hydrostatics.size { @hydrostatics[at].draft - @hydrostatics[at - 1].draft <= 1 }
-}
-
-// The limit is about twelve times a box-shaped hull's mct, and one per metre is a hundred times.
-pub spec fn Ship.has_mct_per_centimetre(self) -> Bool {
-  every row in @hydrostatics {
-    row.mct.units <= row.displacement.units * @lbp.units / (100 * row.draft.units)
-  }
-}
 
 // Only a tank has a free surface, so a condition can't give its ballast or fuel as items.
 pub type DryItem = Item
@@ -218,7 +184,9 @@ pub fn work_out(ship: Ship, condition: Condition) -> Figures fails TooLarge {
   claim if succeeds and hydrostatics.row_at(ship.hydrostatics, result.displacement) is some(row) {
     result.draft == row.draft
       and result.km == row.km
-      and if result.lcg is some(lcg) { result.waterline == row.waterline(ship.lbp, lcg) }
+      and if result.lcg is some(lcg) {
+        result.waterline == hydrostatics.waterline_at(row, ship.lbp, lcg)
+      }
   }
 
   items = all_weights(ship, condition)
@@ -236,7 +204,7 @@ pub fn work_out(ship: Ship, condition: Condition) -> Figures fails TooLarge {
     lcg: total.lcg,
     draft: row?.draft,
     waterline: if row is some(found) and total.lcg is some(lcg) {
-      found.waterline(ship.lbp, lcg)
+      hydrostatics.waterline_at(found, ship.lbp, lcg)
     } else {
       none
     },
