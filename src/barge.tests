@@ -1,7 +1,8 @@
 // A ship with round numbers, whose figures can be checked by hand.
+import ./conditions { Condition }
 import ./moments { Item }
 import ./ships { Lightship, Row, Ship }
-import ./stability { Condition, Figures }
+import ./stability { Figures }
 import ./tanks { Filling, Level, Percent, Tank }
 import ./units { Height, Position, Weight }
 

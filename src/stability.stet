@@ -1,19 +1,11 @@
 // Works out the figures of one loading condition.
 import ./changes { Change, Loading }
+import ./conditions { Condition }
 import ./hydrostatics { Waterline, reaches }
 import ./moments { Item }
 import ./ships { Length, Lightship, Ship }
 import ./tanks { Filling }
 import ./units { Displacement, Height, Kind, Metres, Name, Position, TonneMetres, Tonnes }
-
-// Only a tank has a free surface, so a condition can't give its ballast or fuel as items.
-pub type DryItem = Item
-  where it.kind is :cargo | :other,
-    "can't be ballast or fuel, which go in a tank. Solid ballast or drummed fuel is of kind other",
-    it.weight == 0 or it.vcg != 0,
-    "can't have a vcg of 0 if it weighs anything. Leave out a vcg that you don't know"
-
-pub data Condition { name: Name, items: List<DryItem>, fillings: List<Filling> }
 
 // The reasons that a condition can lack a figure.
 pub type Gap = no_vcg(item: Name) | no_lcg(item: Name) | outside_hydrostatics
