@@ -1,9 +1,9 @@
-// Reads a booklet's JSON, checks that its parts fit together, and works out every condition.
-// The user's own plan is read in the same way, as one more condition.
+// A booklet: its ship, tanks and limits, with the figures of every condition. The user's own plan
+// is read in the same way, as one more condition.
 import json { Json }
-import scan
 import ./changes { fit }
 import ./conditions { ConditionEntry, by_name, resolve }
+import ./decoding { decode }
 import ./fields { Field }
 import ./hydrostatics { reaches }
 import ./ranges { Limits }
@@ -49,11 +49,6 @@ pub fn Booklet.read_plan(self, source: [u8]) -> Figures fails Invalid {
 
 fn Booklet.work_out_plan(self, entry: ConditionEntry) -> Figures fails Invalid {
   work_out_entry(@ship, entry, by_name(@tanks))
-}
-
-// The reader is strict, so that a misspelled name is refused and isn't taken as left out.
-fn decode<T: Json + Owned>(source: [u8]) -> T fails Invalid {
-  json.decode_strict<T>(source) catch e { fail Invalid { message: describe(e, source) } }
 }
 
 fn work_out_all(file: File) -> Booklet fails Invalid {
@@ -142,10 +137,4 @@ fn work_out_entry(
   stability.work_out(ship, resolve(entry, tanks_by_name)) catch stability.TooLarge(reason) {
     fail Invalid { message: "condition \"{entry.name}\": {reason.message}" }
   }
-}
-
-fn describe(problem: json.Error, source: [u8]) -> Text {
-  if "{problem.reason}".starts_with("line ") { return "{problem}" }  // An unknown name has its own.
-  offset = problem.offset else return "{problem}"
-  "line {scan.position(source.utf8_lossy(), offset).line}: {problem}"
 }
