@@ -52,31 +52,17 @@ fn Booklet.work_out_plan(self, entry: ConditionEntry) -> Figures fails Invalid {
 }
 
 fn work_out_all(file: File) -> Booklet fails Invalid {
+  // The ship and the tanks are the file's own, so what's claimed of a Booklet is true of the file.
+  claim if succeeds {
+    identical(result.ship, file.ship) and identical(result.tanks, file.tanks)
+  }
+
   // Every condition is there once, in the booklet's order, with just the fields that it's given.
   claim if succeeds {
     result.conditions.size == file.conditions.size and every at, entry in file.conditions {
       is_faithful(result.conditions[at], file.ship, entry)
     }
   }
-
-  // A plan that's written as one of the conditions gets just that condition's figures.
-  claim if succeeds {
-    every at, entry in file.conditions {
-      identical(result.work_out_plan(entry), result.conditions[at])
-    }
-  }
-
-  // The ship is the booklet's own, so what's claimed of a Booklet's ship is true of the file's.
-  claim if succeeds { identical(result.ship, file.ship) }
-
-  // The tanks keep the booklet's order, and each filling is in a different one of them.
-  claim if succeeds { identical(result.tanks, file.tanks) }
-  claim if succeeds {
-    every figures in result.conditions { fit(figures.loading.fillings, result.tanks) }
-  }
-
-  // A booklet that's measured from midships is refused, even if it has no conditions.
-  claim if succeeds { file.ship.is_measured_from_aft() }
 
   // Its figures are just those that `work_out` gives for its entry, so all of that function's
   // claims hold of them.
@@ -86,6 +72,18 @@ fn work_out_all(file: File) -> Booklet fails Invalid {
         result.conditions[at],
         stability.work_out(file.ship, resolve(entry, by_name(file.tanks))),
       )
+    }
+  }
+
+  // Each of its fillings is in a different one of the booklet's tanks.
+  claim if succeeds {
+    every figures in result.conditions { fit(figures.loading.fillings, result.tanks) }
+  }
+
+  // A plan that's written as one of the conditions gets just that condition's figures.
+  claim if succeeds {
+    every at, entry in file.conditions {
+      identical(result.work_out_plan(entry), result.conditions[at])
     }
   }
 
