@@ -1,7 +1,7 @@
 // A booklet: its ship, tanks and limits, with the figures of every condition. The user's own plan
 // is read in the same way, as one more condition.
 import json { Json }
-import ./changes { fit }
+import ./changes { each_has_own_tank }
 import ./conditions { ConditionEntry, by_name, resolve }
 import ./decoding { decode }
 import ./fields { Field }
@@ -33,16 +33,16 @@ data File {
 
 File is Json
 
-pub fn read(source: [u8]) -> Booklet fails Invalid {
+pub fn Booklet.read(source: [u8]) -> Booklet fails Invalid {
   claim if succeeds {
-    every figures in result.conditions { fit(figures.loading.fillings, result.tanks) }
+    every figures in result.conditions { each_has_own_tank(figures.loading.fillings, result.tanks) }
   }
 
   work_out_all(decode<File>(source))
 }
 
 pub fn Booklet.read_plan(self, source: [u8]) -> Figures fails Invalid {
-  claim if succeeds { fit(result.loading.fillings, @tanks) }
+  claim if succeeds { each_has_own_tank(result.loading.fillings, @tanks) }
 
   @work_out_plan(decode<ConditionEntry>(source))
 }
@@ -77,7 +77,7 @@ fn work_out_all(file: File) -> Booklet fails Invalid {
 
   // Each of its fillings is in a different one of the booklet's tanks.
   claim if succeeds {
-    every figures in result.conditions { fit(figures.loading.fillings, result.tanks) }
+    every figures in result.conditions { each_has_own_tank(figures.loading.fillings, result.tanks) }
   }
 
   // A plan that's written as one of the conditions gets just that condition's figures.

@@ -22,12 +22,12 @@ const sample = """
   """
 
 fn verdict(source: Str) -> Text {
-  _ = read(source) catch e { return e.message }
+  _ = Booklet.read(source) catch e { return e.message }
   "accepted"
 }
 
-fn plan_verdict(contents: Booklet, source: Str) -> Text {
-  _ = contents.read_plan(source) catch e { return e.message }
+fn plan_verdict(booklet: Booklet, source: Str) -> Text {
+  _ = booklet.read_plan(source) catch e { return e.message }
   "accepted"
 }
 
@@ -35,7 +35,7 @@ fn plan_verdict(contents: Booklet, source: Str) -> Text {
 fn refusal(from: Str, to: Str) -> Text { verdict(sample.replace(from, to)) }
 
 test "a booklet's conditions are worked out, in order" {
-  [loaded, light] = read(sample).conditions else panic("there are two")
+  [loaded, light] = Booklet.read(sample).conditions else panic("there are two")
   expect (loaded.name, loaded.displacement, loaded.free_surface_moment) == ("Loaded", 5090, 1000)
   expect loaded.gaps == [:no_lcg("Steel")]
 
@@ -151,7 +151,7 @@ fn with_limits_for(words: [Str]) -> Text {
 }
 
 test "limits for gm are for the corrected GM" {
-  expect read(with_limits_for(["gm"])).limits.map(limits => limits.field) == [:gm_corrected]
+  expect Booklet.read(with_limits_for(["gm"])).limits.map(limits => limits.field) == [:gm_corrected]
 }
 
 test "limits name a field by just the words that a search does" {
@@ -159,14 +159,14 @@ test "limits name a field by just the words that a search does" {
   typed = each(names + ["gm", "kg", "gm_solid", "kg_solid", "km", "trym", ""])
   word = each(typed.lower_ascii(), typed.upper_ascii())
   if fields.find(word) is some(field) and not field.is_text() {
-    expect read(with_limits_for([word])).limits.map(limits => limits.field) == [field]
+    expect Booklet.read(with_limits_for([word])).limits.map(limits => limits.field) == [field]
 
     // A second spelling can't give the same limits a second meaning.
-    expect read(with_limits_for([word, field.name])) fails Invalid {
+    expect Booklet.read(with_limits_for([word, field.name])) fails Invalid {
       message: "the booklet has two limits named \"{field.name} usual\"",
     }
   } else {
-    expect read(with_limits_for([word])) fails Invalid { .. }
+    expect Booklet.read(with_limits_for([word])) fails Invalid { .. }
   }
 }
 
@@ -226,12 +226,12 @@ test "no vcg is below the keel, and no solid weight's is on it" (recipe: Recipe,
 }
 
 test "the vcgs in a user's plan are held to the same rule" (recipe: Recipe, vcg: Position) {
-  contents = read(recipe.json())
+  booklet = Booklet.read(recipe.json())
   plan = recipe.condition_json(0)
   places = item_places(json.decode<ConditionEntry>(plan), prefix: "")
   for figure in [vcg, 0.001, 0, -0.001] {
     for at, source in each_retyped(plan, "vcg", figure) {
-      expect_vcg_verdict(plan_verdict(contents, source), figure, places[at])
+      expect_vcg_verdict(plan_verdict(booklet, source), figure, places[at])
     }
   }
 }

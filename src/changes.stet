@@ -10,7 +10,7 @@ pub spec fn Loading.kilograms(self) -> Int {
 }
 
 // True if each filling is for a tank of its own, and that's one of these.
-pub spec fn fit(fillings: [Filling], tanks: [Tank]) -> Bool {
+pub spec fn each_has_own_tank(fillings: [Filling], tanks: [Tank]) -> Bool {
   tanks.all_distinct(tank => tank.name)
     and fillings.all_distinct(filling => filling.tank.name)
     and every filling in fillings {
@@ -45,7 +45,7 @@ pub data Change { part: Part, weight: Tonnes }
 
 // Returns the item totals that differ, and then the tanks that do, in the order of `tanks`.
 pub fn between(start: Loading, end: Loading, tanks: [Tank]) -> List<Change> {
-  proved require fit(start.fillings, tanks), fit(end.fillings, tanks)
+  proved require each_has_own_tank(start.fillings, tanks), each_has_own_tank(end.fillings, tanks)
 
   // The changes account for every kilogram.
   claim result.sum(change => change.weight.units) == end.kilograms() - start.kilograms()
@@ -62,7 +62,7 @@ pub fn between(start: Loading, end: Loading, tanks: [Tank]) -> List<Change> {
 }
 
 fn in_tanks(start: [Filling], end: [Filling], tanks: [Tank]) -> List<Change> {
-  proved require fit(start, tanks), fit(end, tanks)
+  proved require each_has_own_tank(start, tanks), each_has_own_tank(end, tanks)
 
   claim result == refillings(start, end, tanks)
   claim result.sum(change => change.weight.units)
@@ -109,7 +109,7 @@ fn contents_by_name(fillings: [Filling]) -> Map<Name, Contents> {
 
 // Going through the booklet's tanks meets each filling once.
 proof fn tanks_hold_it_all(fillings: [Filling], tanks: [Tank]) {
-  require fit(fillings, tanks)
+  require each_has_own_tank(fillings, tanks)
 
   claim tanks.sum(tank => held(fillings, tank.name).weight.units)
     == fillings.sum(filling => filling.weight.units)

@@ -1,5 +1,5 @@
 // Compares conditions with the user's plan.
-import ./changes { fit }
+import ./changes { each_has_own_tank }
 import ./fields { Field }
 import ./stability { Comparison, Figures }
 import ./tanks { Tank }
@@ -7,8 +7,8 @@ import ./units { Metres }
 
 // The plan is compared with itself too, so that a search can test it as it does a condition.
 pub fn compare_all(edit conditions: List<Figures>, edit plan: Figures, tanks: [Tank]) {
-  proved require fit(plan.loading.fillings, tanks)
-  proved require every figures in conditions { fit(figures.loading.fillings, tanks) }
+  proved require each_has_own_tank(plan.loading.fillings, tanks)
+  proved require every figures in conditions { each_has_own_tank(figures.loading.fillings, tanks) }
 
   // Each is given its comparison with the plan, and nothing else about it changes.
   claim conditions.size == (old conditions).size and every at, before in old conditions {
@@ -29,7 +29,8 @@ pub fn compare_all(edit conditions: List<Figures>, edit plan: Figures, tanks: [T
 }
 
 fn compare(figures: Figures, plan: Figures, tanks: [Tank]) -> Comparison {
-  proved require fit(plan.loading.fillings, tanks), fit(figures.loading.fillings, tanks)
+  proved require each_has_own_tank(plan.loading.fillings, tanks),
+    each_has_own_tank(figures.loading.fillings, tanks)
 
   // The distance adds up the differences in three fields, and is missing just if one of them is.
   claim match (

@@ -6,7 +6,7 @@ import ./booklet { Booklet }
 import ./comparison
 import ./fields { Field, Mistake }
 import ./order
-import ./query
+import ./query { Query }
 import ./report
 import ./search
 import ./stability { Figures }
@@ -23,19 +23,19 @@ Options is cli.Cli {
   file as "BOOKLET", search as "SEARCH", sort as "-s --sort FIELDS", plan as "--plan FILE"
 }
 
-fn answer(take contents: Booklet, plan: Figures?, options: Options) -> Text {
+fn answer(take booklet: Booklet, plan: Figures?, options: Options) -> Text {
   usual_order = if plan is none { "" } else { "distance,tonnes_apart" }
   keys = order.parse(options.sort?.text() else usual_order) catch e {
     fail Mistake { message: "--sort: {e.message}" }
   }
 
   if plan is none { refuse_plan_fields(keys.map(key => key.field)) }
-  order.sort(edit contents.conditions, keys)
+  order.sort(edit booklet.conditions, keys)
 
-  text = options.search else return report.listing(contents, plan, keys)
-  asked = query.parse(text, contents.limits)
-  if plan is none { refuse_plan_fields(asked.asked) }
-  report.findings(contents, plan, asked, search.run(asked, contents.conditions), keys)
+  text = options.search else return report.listing(booklet, plan, keys)
+  query = Query.parse(text, booklet.limits)
+  if plan is none { refuse_plan_fields(query.named_fields) }
+  report.findings(booklet, plan, query, search.run(query, booklet.conditions), keys)
 }
 
 fn refuse_plan_fields(used: [Field]) fails Mistake {
@@ -53,22 +53,22 @@ fn complain(exit_code: u8, message: Str) -> u8 {
 fn main() -> u8 {
   options = cli.read<Options>("screener", reject_repeats: true) catch e { return cli.report(e) }
   source = io.read(options.file.path()) catch e { return complain(1, e.unquoted()) }
-  var contents = booklet.read(source) catch e {
+  var booklet = Booklet.read(source) catch e {
     return complain(1, "{options.file.text()}: {e.message}")
   }
 
   var plan: Figures? = none
   if options.plan is some(file) {
     plan_source = io.read(file.path()) catch e { return complain(1, e.unquoted()) }
-    var planned = contents.read_plan(plan_source) catch e {
+    var planned = booklet.read_plan(plan_source) catch e {
       return complain(1, "{file.text()}: {e.message}")
     }
 
-    comparison.compare_all(edit contents.conditions, edit planned, contents.tanks)
+    comparison.compare_all(edit booklet.conditions, edit planned, booklet.tanks)
     plan = planned
   }
 
-  output = answer(contents, plan, options) catch e { return complain(2, e.message) }
+  output = answer(booklet, plan, options) catch e { return complain(2, e.message) }
   io.with_stdout(print => print(output)) catch e {
     return complain(3, "the output is incomplete: {e.text()}")
   }

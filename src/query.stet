@@ -7,10 +7,10 @@ import ./ranges { Expanded, Limits }
 import ./stability { Figures }
 
 // Only `parse` makes one, so its filter names only known fields, and compares like with like.
-pub type Query { pub readonly filter: Filter, pub readonly asked: List<Field> }
-  // `asked` has each field that the filter names, once, and no other.
+pub type Query { pub readonly filter: Filter, pub readonly named_fields: List<Field> }
+  // `named_fields` has each field that the filter names, once, and no other.
   claim every field: Field {
-    @asked.count_of(field) == if names(@filter, field) { 1 } else { 0 }
+    @named_fields.count_of(field) == if names(@filter, field) { 1 } else { 0 }
   }
 
 // True if the field is named anywhere in the filter, even where it couldn't change the answer.
@@ -27,7 +27,7 @@ spec fn stands_for(operand: Operand, field: Field) -> Bool {
   operand is :field(name) and fields.find(name.text) == field
 }
 
-pub fn parse(typed: Str, limits: [Limits] = []) -> Query fails Mistake {
+pub fn Query.parse(typed: Str, limits: [Limits] = []) -> Query fails Mistake {
   if typed.is_blank() { fail Mistake { message: "the search is blank" } }
   expanded = ranges.expand(typed, limits)
   filter = filters.parse(expanded.text) catch e {
@@ -46,7 +46,7 @@ pub fn parse(typed: Str, limits: [Limits] = []) -> Query fails Mistake {
   check(filter)
 
   // `paths` has these fields too, but it has no claims, so a proof can't tell that it has them all.
-  Query { filter, asked: without_repeats(fields_in(filter)) }
+  Query { filter, named_fields: without_repeats(fields_in(filter)) }
 }
 
 // The parser gives a position only at the end of its message, and counts it in the expanded text.
@@ -179,7 +179,7 @@ pub type Verdict = passed | failed | undecided(lacking: List<Field>)
 
 pub fn Query.verdict(self, figures: Figures) -> Verdict {
   // A condition is undecided exactly when it lacks a field that was asked about.
-  claim (result is :undecided(_)) == any field in @asked { field.read(figures) is none }
+  claim (result is :undecided(_)) == any field in @named_fields { field.read(figures) is none }
 
   // It's then said to lack each missing field that the search names, once, and no other.
   claim if result is :undecided(lacking) {
@@ -193,7 +193,7 @@ pub fn Query.verdict(self, figures: Figures) -> Verdict {
   claim if result is not :undecided(_) { (result is :passed) == holds(@filter, figures) }
 
   // This comes first, since `a or b` would be true of a condition that has `a` and lacks `b`.
-  lacking = @asked.filter(field => field.read(figures) is none)
+  lacking = @named_fields.filter(field => field.read(figures) is none)
   if not lacking.is_empty() { return :undecided(lacking) }
   if holds(@filter, figures) { :passed } else { :failed }
 }

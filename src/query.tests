@@ -4,7 +4,7 @@ import ./barge { ballast, cargo, loaded }
 fn slack() -> Figures { loaded(cargo(2750), [ballast(25)]) }
 
 fn mistake(text: Str, limits: [Limits] = []) -> Text {
-  _ = parse(text, limits) catch e { return e.message }
+  _ = Query.parse(text, limits) catch e { return e.message }
   "accepted"
 }
 
@@ -17,22 +17,24 @@ test "each field has its figure" {
     "gm_corrected = 0.475 and GM = 0.475 and kg_corrected = 7.025 and kg = 7.025",
     "free_surface_moment = 1000 and free_surface_correction = 0.2",
   )
-  expect parse(text).verdict(slack()) == :passed
+  expect Query.parse(text).verdict(slack()) == :passed
 }
 
 test "a ship that's down by the head is deepest forward" {
-  expect parse("trim = -0.3 and draft_max = 2.65").verdict(loaded(cargo(3000, lcg: 51))) == :passed
+  expect Query.parse("trim = -0.3 and draft_max = 2.65").verdict(loaded(cargo(3000, lcg: 51)))
+    == :passed
 }
 
 test "the corrected GM is tested, exactly" {
-  expect parse(each("gm >= 0.5", "gm > 0.475", "gm >= 0.4750001")).verdict(slack()) == :failed
-  expect parse(each("gm >= 0.475", "gm < 1e999", "gm > -1e-999")).verdict(slack()) == :passed
+  expect Query.parse(each("gm >= 0.5", "gm > 0.475", "gm >= 0.4750001")).verdict(slack()) == :failed
+  expect Query.parse(each("gm >= 0.475", "gm < 1e999", "gm > -1e-999")).verdict(slack()) == :passed
 }
 
 test "between includes both ends" {
-  expect parse(each("trim between 0.25 and 1", "trim between 0 and 0.25")).verdict(slack())
+  expect Query.parse(each("trim between 0.25 and 1", "trim between 0 and 0.25")).verdict(slack())
     == :passed
-  expect parse(each("trim not between 0.25 and 0.25", "trim between 0.251 and 1")).verdict(slack())
+  expect Query.parse(each("trim not between 0.25 and 0.25", "trim between 0.251 and 1"))
+      .verdict(slack())
     == :failed
 }
 
@@ -45,23 +47,23 @@ test "with no parentheses, not comes before and, which comes before or" {
     ("gm > 1 and trim not between 0 and 0.1", Verdict.failed),
     ("not trim between 0 and 0.1", Verdict.passed),
   )
-  expect parse(text).verdict(slack()) == expected
+  expect Query.parse(text).verdict(slack()) == expected
 }
 
 test "a condition that lacks a field is undecided, whatever the rest says" {
   text =
     each("gm > 0", "gm != 1", "not gm > 0", "cargo > 0 or gm > 0", "false and 0 < gm", "gm in (1)")
-  expect parse(text).verdict(loaded(cargo(3000, vcg: none))) == :undecided([:gm_corrected])
+  expect Query.parse(text).verdict(loaded(cargo(3000, vcg: none))) == :undecided([:gm_corrected])
 }
 
 test "each missing field is given once, in the order it's first named" {
   text = "not (1 < trim or cargo > 0 and GM in (1)) or kg between 0 and 1 or gm_corrected > trim"
-  expect parse(text).verdict(loaded(cargo(3000, vcg: none, lcg: none)))
+  expect Query.parse(text).verdict(loaded(cargo(3000, vcg: none, lcg: none)))
     == :undecided([:trim, :gm_corrected, :kg_corrected])
 }
 
 test "a missing field that wasn't asked about doesn't matter" {
-  expect parse("trim = 0").verdict(loaded(cargo(3000, vcg: none))) == :passed
+  expect Query.parse("trim = 0").verdict(loaded(cargo(3000, vcg: none))) == :passed
 }
 
 test "a search that can't be answered is refused" {
@@ -112,7 +114,7 @@ test "a part of the search is quoted as it was typed too" {
 test "the deepest search that's accepted can be answered" {
   for depth in 0..110 {
     text = "gm < 0 or gm > 0 and not (".repeat(depth) + "gm != 1" + ")".repeat(depth)
-    query = parse(text) catch _ {
+    query = Query.parse(text) catch _ {
       expect depth > 20
       continue
     }

@@ -7,7 +7,7 @@ import ./stability { Figures }
 
 // Returns the tests that decided the search, each worded as a true statement about the condition,
 // with its figures. The condition has to have every field that the search asks about.
-pub fn explain(search: Query, figures: Figures) -> List<Text> { deciding(search.filter, figures) }
+pub fn explain(query: Query, figures: Figures) -> List<Text> { deciding(query.filter, figures) }
 
 fn deciding(filter: Filter, figures: Figures) -> List<Text> {
   is_true = holds(filter, figures)

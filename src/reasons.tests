@@ -2,7 +2,7 @@ import ./barge { ballast, cargo, loaded }
 
 // The condition's corrected GM is 0.475, and its trim is 0.25.
 fn why(text: Str) -> Text {
-  explain(query.parse(text), loaded(cargo(2750), [ballast(25)])).join("; ")
+  explain(Query.parse(text), loaded(cargo(2750), [ballast(25)])).join("; ")
 }
 
 test "each part of an and is given, with the condition's figures" {
@@ -40,7 +40,7 @@ test "any search that's accepted can be explained" {
   }
 
   for text in texts {
-    _ = query.parse(text) catch _ { continue }
+    _ = Query.parse(text) catch _ { continue }
     expect why("not ({text})") == why(text)
   }
 }

@@ -44,21 +44,21 @@ pub fn listing(booklet: Booklet, plan: Figures?, keys: [SortKey]) -> Text {
 pub fn findings(
   booklet: Booklet,
   plan: Figures?,
-  asked: Query,
+  query: Query,
   results: Results,
   keys: [SortKey],
 ) -> Text {
   conditions = booklet.conditions
-  matches = results.matches.map(at => judged(conditions[at], asked, :passed))
+  matches = results.matches.map(at => judged(conditions[at], query, :passed))
   undecided = results.undecided.map(entry => {
-    judged(conditions[entry.at], asked, :undecided(entry.lacking))
+    judged(conditions[entry.at], query, :undecided(entry.lacking))
   })
 
   found = matches.size.with_noun("match", "matches")
   count = conditions.size.with_noun("condition", "conditions")
   var text = "{booklet.ship.name}: {found} and {undecided.size} undecided, of {count}\n{legend}"
   if plan is some(figures) {
-    text.add(plan_section(judged(figures, asked, asked.verdict(figures))))
+    text.add(plan_section(judged(figures, query, query.verdict(figures))))
   }
 
   columns = columns_for(plan, keys)
@@ -67,20 +67,20 @@ pub fn findings(
   text
 }
 
-fn judged(figures: Figures, asked: Query, verdict: Verdict) -> Entry {
+fn judged(figures: Figures, query: Query, verdict: Verdict) -> Entry {
   from figures
 
   note = match verdict {
-    :passed => "passed: {why(asked, figures) else "the search is true of any figures"}"
-    :failed => "failed: {why(asked, figures) else "the search is false of any figures"}"
+    :passed => "passed: {why(query, figures) else "the search is true of any figures"}"
+    :failed => "failed: {why(query, figures) else "the search is false of any figures"}"
     :undecided(lacking) => "lacks:  {lacking.map(field => field.name).join(", ")}"
   }
 
   Entry { figures, notes: [note] }
 }
 
-fn why(asked: Query, figures: Figures) -> Text? {
-  deciding = reasons.explain(asked, figures)
+fn why(query: Query, figures: Figures) -> Text? {
+  deciding = reasons.explain(query, figures)
   if deciding.is_empty() { none } else { deciding.join(", ") }
 }
 

@@ -8,7 +8,7 @@ test "each condition is a match, undecided or left out" {
     loaded(cargo(3000, lcg: none)),
     loaded(cargo(900)),
   ]
-  expect run(query.parse("gm > 0 and trim = 0 and gm < 9"), conditions) == Results {
+  expect run(Query.parse("gm > 0 and trim = 0 and gm < 9"), conditions) == Results {
     matches: [1, 4],
     undecided: [
       Undecided { at: 0, lacking: [:gm_corrected, :trim] },
