@@ -1,9 +1,22 @@
 // Compares conditions with the user's plan.
-import ./changes { each_has_own_tank }
+import ./changes { Change, each_has_own_tank }
 import ./fields { Field }
-import ./stability { Comparison, Figures }
+import ./stability { Figures }
 import ./tanks { Tank }
-import ./units { Metres }
+import ./units { Metres, Tonnes }
+
+// Each length is the plan's figure less the condition's, and is none if either lacks it.
+pub data Comparison {
+  draft_fwd: Metres?,
+  draft_aft: Metres?,
+  gm_corrected: Metres?,
+  changes: List<Change>,
+  tonnes_apart: Tonnes,
+}
+
+pub fn Comparison.distance(self) -> Metres? {
+  (try @draft_fwd).abs() + (try @draft_aft).abs() + (try @gm_corrected).abs()
+}
 
 // The plan is compared with itself too, so that a search can test it as it does a condition.
 pub fn compare_all(edit conditions: List<Figures>, edit plan: Figures, tanks: [Tank]) {

@@ -2,12 +2,13 @@
 import unicode { Align }
 import ./booklet { Booklet }
 import ./changes { Change }
+import ./comparison { Comparison }
 import ./fields { Field, Reading }
 import ./order { SortKey }
 import ./query { Query, Verdict }
 import ./reasons
 import ./search { Results }
-import ./stability { Comparison, Figures, Gap }
+import ./stability { Figures, Gap }
 import ./tanks { Filling }
 import ./units { Metres }
 
@@ -27,18 +28,14 @@ const usual_columns: List<Column> = [
 ]
 
 // A condition, and the lines that say why it's listed where it is.
-type Entry { figures: read Figures, notes: List<Text> = [], is_plan: Bool = false }
+type Entry { figures: read Figures, notes: List<Text> = [] }
 
 pub fn listing(booklet: Booklet, plan: Figures?, keys: [SortKey]) -> Text {
   count = booklet.conditions.size.with_noun("condition", "conditions")
   entries = booklet.conditions.map(figures => Entry { figures })
-  var text = "{booklet.ship.name}: {count}\n{legend}"
-  if plan is some(figures) {
-    text.add(plan_section(Entry { figures }))
-    if not entries.is_empty() { text.add("\nCONDITIONS") }
-  }
-
-  text + section(entries, columns_for(plan, keys))
+  title = if plan is none { none } else { "CONDITIONS" }
+  opening(booklet, count, plan.map(figures => Entry { figures }))
+    + section(title, entries, columns_for(plan, keys), condition_lines)
 }
 
 pub fn findings(
@@ -56,15 +53,18 @@ pub fn findings(
 
   found = matches.size.with_noun("match", "matches")
   count = conditions.size.with_noun("condition", "conditions")
-  var text = "{booklet.ship.name}: {found} and {undecided.size} undecided, of {count}\n{legend}"
-  if plan is some(figures) {
-    text.add(plan_section(judged(figures, query, query.verdict(figures))))
-  }
-
+  summary = "{found} and {undecided.size} undecided, of {count}"
   columns = columns_for(plan, keys)
-  if not matches.is_empty() { text.add("\nMATCHES{section(matches, columns)}") }
-  if not undecided.is_empty() { text.add("\nUNDECIDED{section(undecided, columns)}") }
-  text
+  opening(booklet, summary, plan.map(figures => judged(figures, query, query.verdict(figures))))
+    + section("MATCHES", matches, columns, condition_lines)
+    + section("UNDECIDED", undecided, columns, condition_lines)
+}
+
+// What comes before the conditions: the heading, and the plan's own section if there's a plan.
+fn opening(booklet: Booklet, summary: Str, plan: Entry?) -> Text {
+  heading = "{booklet.ship.name}: {summary}\n{legend}"
+  entry = plan else return heading
+  heading + section("PLAN", [entry], usual_columns, own_lines)
 }
 
 fn judged(figures: Figures, query: Query, verdict: Verdict) -> Entry {
@@ -84,10 +84,6 @@ fn why(query: Query, figures: Figures) -> Text? {
   if deciding.is_empty() { none } else { deciding.join(", ") }
 }
 
-fn plan_section(entry: Entry) -> Text {
-  "\nPLAN{section([Entry { ..entry, is_plan: true }], usual_columns)}"
-}
-
 // A field that the rows are sorted by gets a column too.
 fn columns_for(plan: Figures?, keys: [SortKey]) -> List<Column> {
   var columns = copy usual_columns
@@ -96,7 +92,12 @@ fn columns_for(plan: Figures?, keys: [SortKey]) -> List<Column> {
   columns
 }
 
-fn section(entries: [Entry], columns: [Column]) -> Text {
+fn section(
+  title: Str?,
+  entries: [Entry],
+  columns: [Column],
+  lines_under: fn(Entry) -> List<Text>,
+) -> Text {
   if entries.is_empty() { return "" }
 
   var rows: List<List<Text>> = [columns.map(column => column.heading())]
@@ -105,10 +106,12 @@ fn section(entries: [Entry], columns: [Column]) -> Text {
   laid_out = unicode.format_table(rows, alignments)
   lines = laid_out.lines()
 
-  var text = "\n{lines[0]}\n"
+  var text = "\n"
+  if title is some(words) { text.add("{words}\n") }
+  text.add("{lines[0]}\n")
   for at, entry in entries {
     text.add("{lines[at + 1]}\n")
-    for detail in entry.details() { text.add("  {detail}\n") }
+    for detail in lines_under(entry) { text.add("  {detail}\n") }
   }
 
   text
@@ -127,10 +130,16 @@ fn Column.cell(self, figures: Figures) -> Text {
   reading?.printed() else "?"
 }
 
-fn Entry.details(self) -> List<Text> {
-  var lines = @notes + @figures.gaps.map(gap => "gap:    {describe_gap(gap)}")
-  lines.push("slack:  {listed(@figures.slack_tanks.map(describe_slack))}")
-  if not @is_plan and @figures.comparison is some(comparison) {
+fn own_lines(entry: Entry) -> List<Text> {
+  var lines = entry.notes + entry.figures.gaps.map(gap => "gap:    {describe_gap(gap)}")
+  lines.push("slack:  {listed(entry.figures.slack_tanks.map(describe_slack))}")
+  lines
+}
+
+// A condition also says how any plan differs from it.
+fn condition_lines(entry: Entry) -> List<Text> {
+  var lines = own_lines(entry)
+  if entry.figures.comparison is some(comparison) {
     lines.push("plan:   {describe_differences(comparison)}")
     lines.push("change: {listed(comparison.changes.map(describe_change))}")
   }

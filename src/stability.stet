@@ -1,5 +1,6 @@
 // Works out the figures of one loading condition.
-import ./changes { Change, Loading }
+import ./changes { Loading }
+import ./comparison { Comparison }
 import ./conditions { Condition }
 import ./hydrostatics { Waterline, reaches }
 import ./moments { Item }
@@ -32,19 +33,6 @@ pub data Figures {
   gaps: List<Gap>,
   loading: Loading,
   comparison: Comparison? = none,  // with the user's plan, if there is one
-}
-
-// Each length is the plan's figure less the condition's, and is none if either lacks it.
-pub data Comparison {
-  draft_fwd: Metres?,
-  draft_aft: Metres?,
-  gm_corrected: Metres?,
-  changes: List<Change>,
-  tonnes_apart: Tonnes,
-}
-
-pub fn Comparison.distance(self) -> Metres? {
-  (try @draft_fwd).abs() + (try @draft_aft).abs() + (try @gm_corrected).abs()
 }
 
 pub fn Figures.gm_solid(self) -> Metres? { (try @km) - (try @kg_solid) }
