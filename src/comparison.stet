@@ -18,6 +18,11 @@ pub fn Comparison.distance(self) -> Metres? {
   (try @draft_fwd).abs() + (try @draft_aft).abs() + (try @gm_corrected).abs()
 }
 
+// The fields that a plan gives every condition. Sorting by them puts the nearest condition first.
+pub fn added_fields(plan: Figures?) -> List<Field> {
+  if plan is none { [] } else { [:distance, :tonnes_apart] }
+}
+
 // The plan is compared with itself too, so that a search can test it as it does a condition.
 pub fn compare_all(edit conditions: List<Figures>, edit plan: Figures, tanks: [Tank]) {
   proved require each_has_own_tank(plan.loading.fillings, tanks)

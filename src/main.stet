@@ -5,8 +5,9 @@ import system
 import ./booklet { Booklet }
 import ./comparison
 import ./fields { Field, Mistake }
-import ./order
+import ./order { SortKey }
 import ./query { Query }
+import ./refusals { Invalid }
 import ./report
 import ./search
 import ./stability { Figures }
@@ -23,23 +24,41 @@ Options is cli.Cli {
   file as "BOOKLET", search as "SEARCH", sort as "-s --sort FIELDS", plan as "--plan FILE"
 }
 
-fn answer(take booklet: Booklet, plan: Figures?, options: Options) -> Text {
-  usual_order = if plan is none { "" } else { "distance,tonnes_apart" }
-  keys = order.parse(options.sort?.text() else usual_order) catch e {
-    fail Mistake { message: "--sort: {e.message}" }
-  }
+// Reads a file and decodes it. A refusal names the file.
+fn load<T: Owned>(file: cli.File, decode: fn([u8]) -> T fails Invalid) -> T fails Invalid {
+  source = io.read(file.path()) catch e { fail Invalid { message: e.unquoted() } }
+  decode(source) catch e { fail Invalid { message: "{file.text()}: {e.message}" } }
+}
 
-  if plan is none { refuse_plan_fields(keys.map(key => key.field)) }
+// Returns the booklet and any plan, with each condition compared with that plan.
+fn load_files(options: Options) -> (Booklet, Figures?) fails Invalid {
+  var booklet = load(options.file, source => Booklet.read(source))
+  plan_file = options.plan else return (booklet, none)
+  var plan = load(plan_file, source => booklet.read_plan(source))
+  comparison.compare_all(edit booklet.conditions, edit plan, booklet.tanks)
+  (booklet, plan)
+}
+
+fn answer(take booklet: Booklet, plan: Figures?, options: Options) -> Text fails Mistake {
+  added = comparison.added_fields(plan)
+  keys = sort_keys(options.sort, usual: added)
+  refuse_unavailable(keys.map(key => key.field), added)
   order.sort(edit booklet.conditions, keys)
 
   text = options.search else return report.listing(booklet, plan, keys)
   query = Query.parse(text, booklet.limits)
-  if plan is none { refuse_plan_fields(query.named_fields) }
+  refuse_unavailable(query.named_fields, added)
   report.findings(booklet, plan, query, search.run(query, booklet.conditions), keys)
 }
 
-fn refuse_plan_fields(used: [Field]) fails Mistake {
-  if used.first_where(field => field.needs_plan()) is some(field) {
+fn sort_keys(typed: cli.AnyText?, usual: [Field]) -> List<SortKey> fails Mistake {
+  sort = typed else return usual.map(field => SortKey { field, is_descending: false })
+  order.parse(sort.text()) catch e { fail Mistake { message: "--sort: {e.message}" } }
+}
+
+// Refuses a field that needs a plan, unless one has added it.
+fn refuse_unavailable(used: [Field], added: [Field]) fails Mistake {
+  if used.first_where(field => field.needs_plan() and not added.has(field)) is some(field) {
     fail Mistake {
       message: "{field.name} compares each condition with a plan: give one with --plan",
     }
@@ -52,22 +71,7 @@ fn complain(exit_code: u8, message: Str) -> u8 {
 
 fn main() -> u8 {
   options = cli.read<Options>("screener", reject_repeats: true) catch e { return cli.report(e) }
-  source = io.read(options.file.path()) catch e { return complain(1, e.unquoted()) }
-  var booklet = Booklet.read(source) catch e {
-    return complain(1, "{options.file.text()}: {e.message}")
-  }
-
-  var plan: Figures? = none
-  if options.plan is some(file) {
-    plan_source = io.read(file.path()) catch e { return complain(1, e.unquoted()) }
-    var planned = booklet.read_plan(plan_source) catch e {
-      return complain(1, "{file.text()}: {e.message}")
-    }
-
-    comparison.compare_all(edit booklet.conditions, edit planned, booklet.tanks)
-    plan = planned
-  }
-
+  (booklet, plan) = load_files(options) catch e { return complain(1, e.message) }
   output = answer(booklet, plan, options) catch e { return complain(2, e.message) }
   io.with_stdout(print => print(output)) catch e {
     return complain(3, "the output is incomplete: {e.text()}")

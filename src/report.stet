@@ -87,7 +87,7 @@ fn why(query: Query, figures: Figures) -> Text? {
 // A field that the rows are sorted by gets a column too.
 fn columns_for(plan: Figures?, keys: [SortKey]) -> List<Column> {
   var columns = copy usual_columns
-  if plan is not none { columns.extend([:field(:distance), :field(:tonnes_apart)]) }
+  for field in comparison.added_fields(plan) { columns.push(:field(field)) }
   for key in keys { columns.push_unique(:field(key.field)) }
   columns
 }
