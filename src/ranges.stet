@@ -59,63 +59,105 @@ pub fn Expanded.typed_offset(self, offset: Int) -> Int {
   if offset < latest.end { latest.typed_start } else { latest.typed_end + offset - latest.end }
 }
 
-// Rewrites each `FIELD between A and B` and `FIELD between NAME limits`, which may have a `not`
-// before `between`. The rest of the text is kept as it was typed.
-pub fn expand(text: Str, known: [Limits]) -> Expanded fails Mistake {
-  tokens = tokens_of(text)
-  var expanded = "", rewrites = List<Rewrite>(), copied_to = 0, at = 0
-  while at < tokens.size {
-    is_negated = has_keyword(tokens, at + 1, "not")
-    between_at = if is_negated { at + 2 } else { at + 1 }
-    if not has_keyword(tokens, between_at, "between") or tokens[at].is_keyword("not") {
-      at += 1
-      continue
-    }
+fn Expanded.add_rewrite(edit self, between: Between, comparisons: Str) {
+  start = @text.size
+  @text.add(comparisons)
+  @rewrites.push(Rewrite {
+    start,
+    end: @text.size,
+    typed_start: between.start(),
+    typed_end: between.end(),
+  })
+}
 
-    field = fields.named(tokens[at].text)
-    range = read_range(field, tokens[between_at + 1..], known)
-    typed_start = tokens[at].start
-    at = between_at + 1 + range.token_count
-    typed_end = tokens[at - 1].end()
-    if range.min.compare(range.max) > 0 {
-      fail Mistake {
-        message: "{text[tokens[between_at].start..typed_end]} is empty: put the smaller number first",
-      }
-    }
-
-    expanded.add(text[copied_to..typed_start])
-    start = expanded.size
-    expanded.add(
-      if is_negated {
-        "({field.name} < {range.min} or {field.name} > {range.max})"
-      } else {
-        "({field.name} >= {range.min} and {field.name} <= {range.max})"
-      }
-    )
-    rewrites.push(Rewrite { start, end: expanded.size, typed_start, typed_end })
-    copied_to = typed_end
+// Writes out each range as two comparisons. The rest of the text is kept as it was typed.
+pub fn expand(typed: Str, known: [Limits]) -> Expanded fails Mistake {
+  tokens = tokens_of(typed)
+  var expanded = Expanded { text: "", rewrites: [] }, copied_to = 0
+  for between in find_betweens(tokens) {
+    range = between.read(typed, known)
+    expanded.text.add(typed[copied_to..between.start()])
+    expanded.add_rewrite(between, range.comparisons(between.is_negated))
+    copied_to = between.end()
   }
 
-  Expanded { text: expanded + text[copied_to..], rewrites }
+  expanded.text.add(typed[copied_to..])
+  expanded
+}
+
+// The words of a `FIELD between A and B` or a `FIELD between NAME limits`, which may have a `not`
+// before `between`. They haven't been checked yet.
+type Between { field: Token, is_negated: Bool, keyword: Token, ends: [Token] }
+
+fn Between.start(self) -> Size { @field.start }
+fn Between.end(self) -> Size { @ends.last()?.end() else @keyword.end() }
+
+fn Between.token_count(self) -> Size {
+  (if @is_negated { 3 } else { 2 }) + @ends.size
+}
+
+fn find_betweens(tokens: [Token]) -> List<Between> {
+  var found = List<Between>(), at = 0
+  while at < tokens.size {
+    if leading_between(tokens[at..]) is some(between) {
+      found.push(between)
+      at += between.token_count()
+    } else {
+      at += 1
+    }
+  }
+
+  found
+}
+
+// Returns none unless the tokens begin with one.
+fn leading_between(tokens: [Token]) -> Between? {
+  is_negated = has_keyword(tokens, 1, "not")
+  keyword_at = if is_negated { 2 } else { 1 }
+  if not has_keyword(tokens, keyword_at, "between") or tokens[0].is_keyword("not") { return none }
+
+  rest = tokens[keyword_at + 1..]
+  ends = rest.first_items(if has_keyword(rest, 1, "limits") { 2 } else { 3 })
+  Between { field: tokens[0], is_negated, keyword: tokens[keyword_at], ends }
 }
 
 fn has_keyword(tokens: [Token], at: Int, keyword: Str) -> Bool {
   tokens.get(at) is some(token) and token.is_keyword(keyword)
 }
 
-type Range { min: Unbounded, max: Unbounded, token_count: Size }
+type Range { field: Field, min: Unbounded, max: Unbounded }
 
-fn read_range(field: Field, tokens: [Token], known: [Limits]) -> Range fails Mistake {
-  if has_keyword(tokens, 1, "limits") {
-    limits = find_limits(field, tokens[0].text, known)
-    return Range { min: Unbounded.of(limits.min), max: Unbounded.of(limits.max), token_count: 2 }
+fn Range.comparisons(self, is_negated: Bool) -> Text {
+  if is_negated {
+    "({@field.name} < {@min} or {@field.name} > {@max})"
+  } else {
+    "({@field.name} >= {@min} and {@field.name} <= {@max})"
+  }
+}
+
+// Refuses an unknown field, ends that can't be read, and a range that's empty.
+fn Between.read(self, typed: Str, known: [Limits]) -> Range fails Mistake {
+  range = read_range(fields.named(@field.text), @ends, known)
+  if range.min.compare(range.max) > 0 {
+    fail Mistake {
+      message: "{typed[@keyword.start..@end()]} is empty: put the smaller number first",
+    }
   }
 
-  if tokens is [first, word, last, ..]
+  range
+}
+
+fn read_range(field: Field, ends: [Token], known: [Limits]) -> Range fails Mistake {
+  if ends is [name, word] and word.is_keyword("limits") {
+    limits = find_limits(field, name.text, known)
+    return Range { field, min: Unbounded.of(limits.min), max: Unbounded.of(limits.max) }
+  }
+
+  if ends is [first, word, last]
       and word.is_keyword("and")
       and Unbounded.read(first.text) is some(min)
       and Unbounded.read(last.text) is some(max) {
-    return Range { min, max, token_count: 3 }
+    return Range { field, min, max }
   }
 
   fail Mistake {
