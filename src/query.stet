@@ -28,25 +28,26 @@ spec fn stands_for(operand: Operand, field: Field) -> Bool {
 }
 
 pub fn Query.parse(typed: Str, limits: [Limits] = []) -> Query fails Mistake {
+  filter = read_filter(typed, limits)
+  mentions = mentions_in(filter, owners: [])
+  refuse_unknown(mentions, typed)
+  check(filter)
+  Query { filter, named_fields: distinct_fields(mentions) }
+}
+
+fn read_filter(typed: Str, limits: [Limits]) -> Filter fails Mistake {
   if typed.is_blank() { fail Mistake { message: "the search is blank" } }
   expanded = ranges.expand(typed, limits)
   filter = filters.parse(expanded.text) catch e {
     fail Mistake { message: "{with_typed_position(e.public_message(), typed, expanded)}: {typed}" }
   }
 
-  paths = filter.paths()
-    else fail Mistake { message: "the search is nested too deeply, or has a ^ before a field" }
-
-  for path in paths {
-    // The x in `gm.any(x > 0)` has the path gm.x, which wasn't typed. `check` refuses that search.
-    name = path.join(".")
-    if path.size == 1 or typed.contains(name) { _ = fields.named(name) }
+  // Only `paths` can tell whether the library is able to evaluate a filter.
+  if filter.paths() is none {
+    fail Mistake { message: "the search is nested too deeply, or has a ^ before a field" }
   }
 
-  check(filter)
-
-  // `paths` has these fields too, but it has no claims, so a proof can't tell that it has them all.
-  Query { filter, named_fields: without_repeats(fields_in(filter)) }
+  filter
 }
 
 // The parser gives a position only at the end of its message, and counts it in the expanded text.
@@ -59,29 +60,70 @@ fn with_typed_position(message: Str, typed: Str, expanded: Expanded) -> Text {
   "{problem} at byte {before.size}"
 }
 
-// Returns the fields in the order that they're named, with repeats.
-fn fields_in(filter: Filter) -> List<Field> {
-  claim every field: Field { result.has(field) == names(filter, field) }
+// A name in a search. The filter language lets one be a part of others, so the x in `gm.x` or in
+// `gm.any(x > 0)` has gm as its owner. No field has parts, and `check` refuses such a search.
+type Mention { word: Text, owners: List<Text> }
+
+spec fn has_field(mentions: [Mention], field: Field) -> Bool {
+  any mention in mentions { fields.find(mention.word) == field }
+}
+
+// Returns the names in the order that they're typed, with repeats.
+fn mentions_in(filter: Filter, owners: [Text]) -> List<Mention> {
+  claim every field: Field { has_field(result, field) == names(filter, field) }
 
   match filter {
-    :all_of(parts) | :any_of(parts) | :none_of(parts) => parts.flat_map(part => fields_in(part))
-    :compare(left, _, right) => field_in(left) + field_in(right)
-    :one_of(operand, _) | :is_null(operand) => field_in(operand)
-    :exists(name, inner) => field_in(:field(name)) + fields_in(inner)
+    :all_of(parts) | :any_of(parts) | :none_of(parts) => {
+      var found = List<Mention>()
+      for at, part in parts {
+        invariant every field: Field {
+          has_field(found, field) == any done in parts[..at] { names(done, field) }
+        }
+
+        found += mentions_in(part, owners)
+      }
+
+      found
+    }
+    :compare(left, _, right) => mention_in(left, owners) + mention_in(right, owners)
+    :one_of(operand, _) | :is_null(operand) => mention_in(operand, owners)
+    :exists(name, inner) =>
+      mention_in(:field(name), owners) + mentions_in(inner, owners_of(name, owners) + [name.text])
   }
 }
 
-fn field_in(operand: Operand) -> List<Field> {
-  if operand is :field(name) and fields.find(name.text) is some(field) { [field] } else { [] }
+fn mention_in(operand: Operand, owners: [Text]) -> List<Mention> {
+  :field(name) = operand else return []
+  [Mention { word: name.text, owners: owners_of(name, owners) }]
 }
 
-fn without_repeats(named: [Field]) -> List<Field> {
+// Each ^ before a name steps out of one owner.
+fn owners_of(name: filters.Name, owners: [Text]) -> List<Text> {
+  owners[..owners.size - name.levels_up]
+}
+
+fn refuse_unknown(mentions: [Mention], typed: Str) fails Mistake {
+  for mention in mentions {
+    if mention.spelling(typed) is some(name) { _ = fields.named(name) }
+  }
+}
+
+// Returns none for the x in `gm.any(x > 0)`, since a message can't quote a gm.x that wasn't typed.
+fn Mention.spelling(self, typed: Str) -> Text? {
+  if @owners.is_empty() { return @word }
+  dotted = "{@owners.join(".")}.{@word}"
+  if typed.contains(dotted) { dotted } else { none }
+}
+
+fn distinct_fields(mentions: [Mention]) -> List<Field> {
   claim every field: Field {
-    result.count_of(field) == if named.has(field) { 1 } else { 0 }
+    result.count_of(field) == if has_field(mentions, field) { 1 } else { 0 }
   }
 
   var kept = List<Field>()
-  for next in named { kept.push_unique(next) }
+  for mention in mentions {
+    if fields.find(mention.word) is some(field) { kept.push_unique(field) }
+  }
 
   kept
 }

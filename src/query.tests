@@ -111,6 +111,19 @@ test "a part of the search is quoted as it was typed too" {
   expect mistake("gm.x > 0").starts_with(`there's no field named "gm.x"`)
 }
 
+test "the first unknown name is reported, before any test that can't be answered" {
+  (typed, name) = each(
+    ("gm > 'a' and trym > 1", "trym"),
+    ("trym > drift", "trym"),
+    ("gm.any(^trym > 0)", "trym"),
+    ("gm . x > trym", "trym"),
+    ("gm.x > trym", "gm.x"),
+    ("gm.any(kg > 0) or gm.kg > 0", "gm.kg"),
+    ("trym.x > 0", "trym"),
+  )
+  expect mistake(typed).starts_with("there's no field named \"{name}\"")
+}
+
 test "the deepest search that's accepted can be answered" {
   for depth in 0..110 {
     text = "gm < 0 or gm > 0 and not (".repeat(depth) + "gm != 1" + ")".repeat(depth)
