@@ -29,7 +29,7 @@ spec fn stands_for(operand: Operand, field: Field) -> Bool {
 
 pub fn Query.parse(typed: Str, limits: [Limits] = []) -> Query fails Mistake {
   filter = read_filter(typed, limits)
-  mentions = mentions_in(filter, owners: [])
+  mentions = mentions_in(filter, prefixes: [""])
   refuse_unknown(mentions, typed)
   check(filter)
   Query { filter, named_fields: distinct_fields(mentions) }
@@ -61,15 +61,16 @@ fn with_typed_position(message: Str, typed: Str, expanded: Expanded) -> Text {
 }
 
 // A name in a search. The filter language lets one be a part of others, so the x in `gm.x` or in
-// `gm.any(x > 0)` has gm as its owner. No field has parts, and `check` refuses such a search.
-type Mention { word: Text, owners: List<Text> }
+// `gm.any(x > 0)` has the prefix "gm.". No field has parts, and `check` refuses such a search.
+type Mention { prefix: Text, word: Text }
 
 spec fn has_field(mentions: [Mention], field: Field) -> Bool {
   any mention in mentions { fields.find(mention.word) == field }
 }
 
-// Returns the names in the order that they're typed, with repeats.
-fn mentions_in(filter: Filter, owners: [Text]) -> List<Mention> {
+// Returns the names in order, with repeats. `prefixes` has the search's own, which is empty, and
+// then one for each `any(…)` that this filter is in.
+fn mentions_in(filter: Filter, prefixes: [Text]) -> List<Mention> {
   claim every field: Field { has_field(result, field) == names(filter, field) }
 
   match filter {
@@ -80,26 +81,28 @@ fn mentions_in(filter: Filter, owners: [Text]) -> List<Mention> {
           has_field(found, field) == any done in parts[..at] { names(done, field) }
         }
 
-        found += mentions_in(part, owners)
+        found += mentions_in(part, prefixes)
       }
 
       found
     }
-    :compare(left, _, right) => mention_in(left, owners) + mention_in(right, owners)
-    :one_of(operand, _) | :is_null(operand) => mention_in(operand, owners)
-    :exists(name, inner) =>
-      mention_in(:field(name), owners) + mentions_in(inner, owners_of(name, owners) + [name.text])
+    :compare(left, _, right) => mention_in(left, prefixes) + mention_in(right, prefixes)
+    :one_of(operand, _) | :is_null(operand) => mention_in(operand, prefixes)
+    :exists(name, inner) => {
+      inside = "{prefix_of(name, prefixes)}{name.text}."
+      mention_in(:field(name), prefixes) + mentions_in(inner, prefixes + [inside])
+    }
   }
 }
 
-fn mention_in(operand: Operand, owners: [Text]) -> List<Mention> {
+fn mention_in(operand: Operand, prefixes: [Text]) -> List<Mention> {
   :field(name) = operand else return []
-  [Mention { word: name.text, owners: owners_of(name, owners) }]
+  [Mention { prefix: prefix_of(name, prefixes), word: name.text }]
 }
 
-// Each ^ before a name steps out of one owner.
-fn owners_of(name: filters.Name, owners: [Text]) -> List<Text> {
-  owners[..owners.size - name.levels_up]
+// Each ^ before a name steps out of one `any(…)`. `read_filter` has refused one that goes too far.
+fn prefix_of(name: filters.Name, prefixes: [Text]) -> Text {
+  prefixes[prefixes.size - 1 - name.levels_up]
 }
 
 fn refuse_unknown(mentions: [Mention], typed: Str) fails Mistake {
@@ -110,9 +113,8 @@ fn refuse_unknown(mentions: [Mention], typed: Str) fails Mistake {
 
 // Returns none for the x in `gm.any(x > 0)`, since a message can't quote a gm.x that wasn't typed.
 fn Mention.spelling(self, typed: Str) -> Text? {
-  if @owners.is_empty() { return @word }
-  dotted = "{@owners.join(".")}.{@word}"
-  if typed.contains(dotted) { dotted } else { none }
+  whole = @prefix + @word
+  if @prefix.is_empty() or typed.contains(whole) { whole } else { none }
 }
 
 fn distinct_fields(mentions: [Mention]) -> List<Field> {

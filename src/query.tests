@@ -78,7 +78,8 @@ test "a search that can't be answered is refused" {
   expect mistake(each("gm = null", "gm != null")).starts_with("null can't be used")
   expect mistake(each("gm in ()", "true not in ()")) == "the list after `in` is empty"
   expect mistake(each("", " ")) == "the search is blank"
-  expect mistake("gm.any()") == "gm is a single value, and has no parts"
+  expect mistake(each("gm.any()", "gm.any(^kg.any(^^trim > 0))"))
+    == "gm is a single value, and has no parts"
   expect mistake("^gm > 1") == "the search is nested too deeply, or has a ^ before a field"
   expect mistake("gm >") == "expected a name or a value at byte 4: gm >"
 }
@@ -120,6 +121,9 @@ test "the first unknown name is reported, before any test that can't be answered
     ("gm.x > trym", "gm.x"),
     ("gm.any(kg > 0) or gm.kg > 0", "gm.kg"),
     ("trym.x > 0", "trym"),
+    ("gm.kg < kg.gm", "gm.kg"),
+    ("gm.any(^gm.x > gm . x)", "gm.x"),
+    ("gm.x.any(^x.any(^^trim > 0))", "gm.x"),
   )
   expect mistake(typed).starts_with("there's no field named \"{name}\"")
 }
