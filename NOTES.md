@@ -61,8 +61,7 @@ None.
   If it has no such range, the search is refused.
 - A search is refused if it names an unknown field, compares text with a number, tests for `null`,
   has an empty list, or has a `between` whose larger number comes first.
-- A number in a comparison is written as `0.35`, and `.35` or `+0.35` is refused. `between` takes
-  all three.
+- A comparison refuses `+0.35`, but `between` takes both that and `.35`.
 - `not` binds tighter than `and`, and `and` tighter than `or`. So `a or b and c` is
   `a or (b and c)`.
 - Field names, keywords and the names of limits may be typed in either case. `name = "…"` is exact,
