@@ -25,16 +25,16 @@ Options is cli.Cli {
 }
 
 // Reads a file and decodes it. A refusal names the file.
-fn load<T: Owned>(file: cli.File, decode: fn([u8]) -> T fails Invalid) -> T fails Invalid {
-  source = io.read(file.path()) catch e { fail Invalid { message: e.unquoted() } }
-  decode(source) catch e { fail Invalid { message: "{file.text()}: {e.message}" } }
+fn load<T: Owned>(path: Path, name: Str, decode: fn([u8]) -> T fails Invalid) -> T fails Invalid {
+  source = io.read(path) catch e { fail Invalid { message: e.unquoted() } }
+  decode(source) catch e { fail Invalid { message: "{name}: {e.message}" } }
 }
 
 // Returns the booklet and any plan, with each condition compared with that plan.
 fn load_files(options: Options) -> (Booklet, Figures?) fails Invalid {
-  var booklet = load(options.file, source => Booklet.read(source))
+  var booklet = load(options.file.path(), options.file.text(), source => Booklet.read(source))
   plan_file = options.plan else return (booklet, none)
-  var plan = load(plan_file, source => booklet.read_plan(source))
+  var plan = load(plan_file.path(), plan_file.text(), source => booklet.read_plan(source))
   comparison.compare_all(edit booklet.conditions, edit plan, booklet.tanks)
   (booklet, plan)
 }
